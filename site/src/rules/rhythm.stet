@@ -1,0 +1,133 @@
+// Finds the shortest chain whose last person squeezes out a given rhythm.
+//
+// The rhythm's first steps decide who starts off squeezing, so only the strings have to be searched
+// for. There are few enough ways to tie them to try them all, which also lets us choose among the
+// chains that are equally short.
+import ./chain { Chain, later }
+import ./group { Group, Headcount, group_count, max_people }
+
+part rhythm_lemmas
+
+// Each step is a hit or a rest. A rhythm never needs more people than it has steps, so every one of
+// these has a chain.
+pub type Rhythm = List<Bool> where 1 <= it.size <= max_steps
+
+pub const max_steps = max_people
+
+// After the rhythm, a chain may go wherever its strings lead, or it may have to start again.
+pub type Ending = wander | repeat
+
+pub spec fn plays(chain: Chain, rhythm: [Bool], ending: Ending) -> Bool {
+  (every beat in 0..rhythm.size {
+    later(chain, beat).squeezing.has(chain.size - 1) == rhythm[beat]
+  }) and (ending == :wander or later(chain, rhythm.size) == chain)
+}
+
+pub fn shortest_chain(rhythm: Rhythm, ending: Ending) -> Chain {
+  claim plays(result, rhythm, ending)
+  claim every other: Chain {
+    if plays(other, rhythm, ending) { other.size >= result.size }
+  }
+
+  claim terminates
+
+  for size in 1..rhythm.size {
+    invariant every other: Chain {
+      if plays(other, rhythm, ending) { other.size >= size }
+    }
+
+    if best_chain_of(size, rhythm, ending) is some(chain) { return chain }
+  }
+
+  ring_of(rhythm)
+}
+
+fn best_chain_of(size: Headcount, rhythm: Rhythm, ending: Ending) -> Chain? {
+  proved require size <= rhythm.size
+  claim if result is some(chain) { chain.size == size and plays(chain, rhythm, ending) }
+  claim if result is none {
+    every other: Chain {
+      if other.size == size { not plays(other, rhythm, ending) }
+    }
+  }
+
+  squeezing = opening_hands(size, rhythm)
+  var best: Chain? = none
+  for strings in 0..group_count(size) {
+    invariant if best is some(chain) { chain.size == size and plays(chain, rhythm, ending) }
+    invariant if best is none {
+      every other: Chain {
+        if other.size == size and other.squeezing == squeezing and other.tied.bits < strings {
+          not plays(other, rhythm, ending)
+        }
+      }
+    }
+
+    chain = Chain { size, squeezing, tied: Group { bits: u16(strings) } }
+    if not can_play(chain, rhythm, ending) { continue }
+    if best is some(rival) and drawbacks(rival) <= drawbacks(chain) { continue }
+    best = chain
+  }
+
+  prove every other: Chain {
+    if other.size == size and plays(other, rhythm, ending) { other.squeezing == squeezing }
+  } by {
+    opening_is_forced(other, rhythm, squeezing)
+  }
+
+  best
+}
+
+// A chain whose last person is tied never falls silent, so that matters most. After that, one with
+// fewer strings is easier to follow.
+fn drawbacks(chain: Chain) -> (Bool, Int) {
+  (not chain.tied.has(chain.last_person()), chain.tied.count())
+}
+
+fn can_play(chain: Chain, rhythm: Rhythm, ending: Ending) -> Bool {
+  claim result == plays(chain, rhythm, ending)
+
+  var now = chain
+  for beat, is_hit in rhythm {
+    invariant now == later(chain, beat)
+
+    if now.squeezing.has(now.last_person()) != is_hit { return false }
+    now = now.next()
+  }
+
+  ending == :wander or now == chain
+}
+
+// The last person holds the first step, the one before holds the second, and so on.
+spec fn holds_opening(hands: Group, size: Headcount, rhythm: [Bool]) -> Bool {
+  size <= rhythm.size
+    and hands.fits(size)
+    and every person in 0..size { hands.has(person) == rhythm[size - 1 - person] }
+}
+
+fn opening_hands(size: Headcount, rhythm: Rhythm) -> Group {
+  proved require size <= rhythm.size
+  claim holds_opening(result, size, rhythm)
+
+  var hands = Group {}
+  for person in 0..size {
+    invariant every other in 0..max_people {
+      hands.has(other) == (other < person and rhythm[size - 1 - other])
+    }
+
+    if rhythm[size - 1 - person] { hands = hands.toggled(person) }
+  }
+
+  hands.cut_to(size)
+}
+
+// One person for each step, who pass the rhythm round and round.
+fn ring_of(rhythm: Rhythm) -> Chain {
+  claim result.size == rhythm.size and plays(result, rhythm, :repeat)
+
+  size = rhythm.size
+  ring = Chain { size, squeezing: opening_hands(size, rhythm), tied: Group {}.toggled(size - 1) }
+  proof ring_comes_round(ring)
+  proof opening_is_played(ring)
+  ring
+}

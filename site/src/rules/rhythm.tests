@@ -1,0 +1,60 @@
+import ./sketches { chain_of, marks, sketch_of }
+
+fn last_hand(chain: Chain, count: Size) -> Text {
+  sketch_of(chain.beats(count).map(now => now.squeezing.has(now.size - 1)))
+}
+
+// The Berlekamp-Massey algorithm finds the shortest chain's size by algebra, with no search.
+fn berlekamp_massey(steps: [Bool]) -> Int {
+  var strings: u64 = 1, earlier: u64 = 1, size = 0, grew_at = -1
+  for beat in 0..steps.size {
+    var is_wrong = false
+    for back in 0..=size {
+      if (strings >> back) & 1 == 1 and steps[beat - back] { is_wrong = not is_wrong }
+    }
+
+    if not is_wrong { continue }
+    mended = strings ^ (earlier << (beat - grew_at))
+    if 2 * size <= beat {
+      size = beat + 1 - size
+      earlier = strings
+      grew_at = beat
+    }
+
+    strings = mended
+  }
+
+  size
+}
+
+test "eight steps are enough to recover a chain of four" {
+  chain = shortest_chain(marks("...x..xx"), :wander)
+  expect chain == chain_of("x...", "..xx")
+  expect last_hand(chain, 15) == "...x..xx.x.xxxx"
+}
+
+test "the plainest rhythms need one person" {
+  expect shortest_chain(marks("xxxx"), :wander) == chain_of("x", "x")
+  expect shortest_chain(marks("x..."), :wander) == chain_of("x", ".")
+  expect shortest_chain(marks("...."), :wander).size == 1
+}
+
+test "a hit after fifteen rests needs everyone" {
+  expect shortest_chain(marks("...............x"), each(:wander, :repeat)).size == 16
+}
+
+test "of two chains that are equally short, the one that keeps going is chosen" {
+  expect shortest_chain(marks(".x."), :wander) == chain_of("x.", ".x")
+}
+
+test "a wandering chain is as short as Berlekamp-Massey's" (rhythm: Rhythm) {
+  chain = shortest_chain(rhythm, :wander)
+  expect last_hand(chain, rhythm.size) == sketch_of(rhythm)
+  expect chain.size == max(berlekamp_massey(rhythm), 1)
+}
+
+test "a repeating chain is as short as Berlekamp-Massey's" (rhythm: Rhythm) {
+  chain = shortest_chain(rhythm, :repeat)
+  expect last_hand(chain, 3 * rhythm.size) == sketch_of(rhythm).repeat(3)
+  expect chain.size == max(berlekamp_massey(rhythm + rhythm), 1)
+}
