@@ -1,0 +1,14 @@
+// Helpers that read back what the page shows.
+import test_tabs { BrowserTab, css }
+import ./rules/sketches { sketch_of }
+
+// Who is drawn with a glowing squeeze, as in "x..x".
+pub fn hands(tab: BrowserTab) -> Text {
+  size = tab.count(css(".place"))
+  sketch_of(List.filled_by(size, at => tab.count(css(".place:nth-child({at + 1}) .glow")) == 1))
+}
+
+// The numbers of the people who have a string, as in "3 7".
+pub fn tied(tab: BrowserTab) -> Text { text_of(tab, ".knot[aria-pressed=true]") }
+
+pub fn text_of(tab: BrowserTab, selector: Str) -> Text { tab.texts(css(selector)).join(" ") }
