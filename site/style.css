@@ -8,7 +8,8 @@
   --card: #1e1838;
   --popover: #282048;
   --muted: #2a2148;
-  --accent: #372d5e;
+  --accent: #43386f;
+  --secondary: #372d5e;
   --muted-foreground: #bab0da;
   --border: #382f5c;
   --input: #8377b0;

@@ -1,7 +1,10 @@
 import widgets/tooltips
+import ./sound/speaker { Speaker, WebSpeaker }
 import ./studio
 import ./views/stage { Stage }
 import ./views/transport { Transport }
+
+with Speaker = WebSpeaker {}
 
 view Page() {
   <div class="page dark">

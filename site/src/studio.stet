@@ -1,40 +1,71 @@
 // The song that's open, and the playing of it.
+import ./rules/band { notes_for }
 import ./rules/chain { Chain }
 import ./rules/group { Headcount, Person }
 import ./rules/playhead { Playhead }
 import ./rules/song { Tempo }
 import ./rules/tunes
+import ./sound/speaker { Speaker }
 
-// If the page is held up for longer than this, it carries on from where it was, and doesn't rush
-// through the beats that it missed.
-const longest_catch_up = 50ms
+// Each beat is sounded this long after it's due, so a timer that's a little late can't be heard.
+const sound_delay = 60ms
 
 pub var song = tunes.lantern_walk()
 pub var playhead = Playhead(@song.chain)
 pub var is_playing = false
 
+// Whether the beat that's showing has still to be sounded.
+var is_cued = true
+var rewind_count = 0
+
 pub live chain = @playhead.now
 
 task keep_time {
   run while @is_playing
+  restart on @rewind_count
 
   var due = Clock.monotonic()
   loop {
+    // A page that was held up carries on from where it was, and doesn't rush to catch up.
+    now = Clock.monotonic()
+    if now - due > sound_delay { due = now }
+    if not @is_cued { @playhead.advance() }
+    sound_beat(sound_delay - (now - due))
     due += 1m / @song.tempo
     await sleep(due - Clock.monotonic())
-    if Clock.monotonic() - due > longest_catch_up { due = Clock.monotonic() }
-    @playhead.advance()
   }
 }
 
-pub fn toggle_playing() { @is_playing = not @is_playing }
-
-pub fn step() {
-  @is_playing = false
-  @playhead.advance()
+fn sound_beat(delay: Duration) {
+  @is_cued = false
+  for note in notes_for(@song.band, @chain) {
+    Speaker.strike(note.instrument, @song.scale.semitones(note.degree), delay)
+  }
 }
 
-pub fn rewind() { @playhead = Playhead(@song.chain) }
+pub fn play() {
+  Speaker.wake()
+  @is_playing = true
+}
+
+pub fn pause() { @is_playing = false }
+
+pub fn toggle_playing() {
+  if @is_playing { pause() } else { play() }
+}
+
+pub fn step() {
+  pause()
+  Speaker.wake()
+  @playhead.advance()
+  sound_beat(0s)
+}
+
+pub fn rewind() {
+  @playhead = Playhead(@song.chain)
+  @is_cued = true
+  @rewind_count += 1
+}
 
 pub fn toggle_squeeze(person: Person) { go_on_from(@chain.with_squeeze_toggled(person)) }
 
