@@ -38,6 +38,13 @@ button { touch-action: manipulation; }
 .hint { color: var(--muted-foreground); font-size: 0.85rem; }
 .places { display: grid; grid-template-columns: repeat(var(--people), minmax(0, var(--place))); }
 
+.chime { --tint: #8be3ff; }
+.handbell { --tint: #ffd98a; }
+.low_bell { --tint: #c4a5ff; }
+.woodblock { --tint: #ffa176; }
+.shaker { --tint: #97e6ae; }
+.bass_drum { --tint: #ff8fb8; }
+
 @media (max-width: 70rem) {
   main { grid-template-columns: minmax(0, 1fr); }
 }

@@ -1,6 +1,7 @@
 import widgets/tooltips
 import ./sound/speaker { Speaker, WebSpeaker }
 import ./studio
+import ./views/pegboard { Pegboard }
 import ./views/stage { Stage }
 import ./views/transport { Transport }
 
@@ -18,6 +19,7 @@ view Page() {
       <div class="panel machine" style.--people={studio.chain.size}>
         <Transport/>
         <Stage/>
+        <Pegboard/>
       </div>
     </main>
     <tooltips.Tooltips/>

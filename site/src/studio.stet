@@ -1,9 +1,9 @@
 // The song that's open, and the playing of it.
-import ./rules/band { notes_for }
+import ./rules/band { Instrument, Trigger, notes_for }
 import ./rules/chain { Chain }
 import ./rules/group { Headcount, Person }
 import ./rules/playhead { Playhead }
-import ./rules/song { Tempo }
+import ./rules/song { Scale, Tempo }
 import ./rules/tunes
 import ./sound/speaker { Speaker }
 
@@ -19,6 +19,7 @@ var is_cued = true
 var rewind_count = 0
 
 pub live chain = @playhead.now
+pub live notes = notes_for(@song.band, @chain)
 
 task keep_time {
   run while @is_playing
@@ -38,7 +39,7 @@ task keep_time {
 
 fn sound_beat(delay: Duration) {
   @is_cued = false
-  for note in notes_for(@song.band, @chain) {
+  for note in @notes {
     Speaker.strike(note.instrument, @song.scale.semitones(note.degree), delay)
   }
 }
@@ -74,6 +75,22 @@ pub fn toggle_string(person: Person) { go_on_from(@chain.with_string_toggled(per
 pub fn add_people(count: Int) {
   if Headcount.of(@chain.size + count) is some(size) { go_on_from(@chain.resized(size)) }
 }
+
+pub fn toggle_watched(instrument: Instrument, person: Person) {
+  edit part = @song.band[Int(instrument)]
+  part.watched = part.watched.toggled(person)
+}
+
+pub fn toggle_muted(instrument: Instrument) {
+  edit part = @song.band[Int(instrument)]
+  part.is_muted = not part.is_muted
+}
+
+pub fn set_trigger(instrument: Instrument, trigger: Trigger) {
+  @song.band[Int(instrument)].trigger = trigger
+}
+
+pub fn set_scale(scale: Scale) { @song.scale = scale }
 
 pub fn set_tempo(tempo: Tempo) { @song.tempo = tempo }
 

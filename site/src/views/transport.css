@@ -3,6 +3,7 @@
 .tempo { display: flex; align-items: center; gap: 0.6rem; margin-left: auto; }
 .tempo input { width: 8rem; }
 .tempo span { width: 8.5rem; color: var(--muted-foreground); font-size: 0.85rem; white-space: nowrap; }
+select { width: auto; border-color: var(--border); }
 
 @media (max-width: 44rem) {
   .tempo { flex: 1 1 13rem; }

@@ -1,6 +1,6 @@
 // The controls that play the song.
 import icons { Icon }
-import ../rules/song { fastest_tempo, slowest_tempo }
+import ../rules/song { Scale, fastest_tempo, slowest_tempo }
 import ../studio
 
 pub view Transport() {
@@ -27,5 +27,8 @@ pub view Transport() {
       />
       <span>"{studio.song.tempo} beats a minute"</span>
     </div>
+    <select aria-label="Scale" value={studio.song.scale} on.change={studio.set_scale(value)}>
+      for scale in Scale.all { <option value={scale.name}>"{scale.label} scale"</option> }
+    </select>
   </div>
 }
