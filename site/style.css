@@ -35,6 +35,7 @@ main { display: grid; grid-template-columns: minmax(0, 1fr) 20rem; align-items: 
 button { touch-action: manipulation; }
 
 .panel { border: 1px solid var(--border); border-radius: 1rem; background: var(--card); }
+.sidebar { display: grid; grid-template-columns: repeat(auto-fit, minmax(18rem, 1fr)); gap: 1rem; }
 .hint { color: var(--muted-foreground); font-size: 0.85rem; }
 .places { display: grid; grid-template-columns: repeat(var(--people), minmax(0, var(--place))); }
 

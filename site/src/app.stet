@@ -1,6 +1,7 @@
 import widgets/tooltips
 import ./sound/speaker { Speaker, WebSpeaker }
 import ./studio
+import ./views/loop_report { LoopReport }
 import ./views/pegboard { Pegboard }
 import ./views/stage { Stage }
 import ./views/transport { Transport }
@@ -20,6 +21,9 @@ view Page() {
         <Transport/>
         <Stage/>
         <Pegboard/>
+      </div>
+      <div class="sidebar">
+        <LoopReport/>
       </div>
     </main>
     <tooltips.Tooltips/>

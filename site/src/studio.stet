@@ -1,7 +1,8 @@
 // The song that's open, and the playing of it.
 import ./rules/band { Instrument, Trigger, notes_for }
 import ./rules/chain { Chain }
-import ./rules/group { Headcount, Person }
+import ./rules/cycle { find_cycle, with_longest_loop }
+import ./rules/group { Headcount, Person, group_count }
 import ./rules/playhead { Playhead }
 import ./rules/song { Scale, Tempo }
 import ./rules/tunes
@@ -18,6 +19,8 @@ pub var is_playing = false
 var is_cued = true
 var rewind_count = 0
 
+pub live start = @song.chain
+pub live cycle = find_cycle(@start)
 pub live chain = @playhead.now
 pub live notes = notes_for(@song.band, @chain)
 
@@ -74,6 +77,10 @@ pub fn toggle_string(person: Person) { go_on_from(@chain.with_string_toggled(per
 
 pub fn add_people(count: Int) {
   if Headcount.of(@chain.size + count) is some(size) { go_on_from(@chain.resized(size)) }
+}
+
+pub fn tie_longest_loop() {
+  go_on_from(with_longest_loop(@chain, Random.below(group_count(@chain.size))))
 }
 
 pub fn toggle_watched(instrument: Instrument, person: Person) {

@@ -49,6 +49,19 @@ pub spec fn later(chain: Chain, beats: Int) -> Chain {
   if beats <= 0 { chain } else { later(chain, beats - 1).next() }
 }
 
+pub fn Chain.after(self, beats: Size) -> Chain {
+  claim result == later(self, beats)
+
+  var now = self
+  for beat in 0..beats {
+    invariant now == later(self, beat)
+
+    now = now.next()
+  }
+
+  now
+}
+
 // The chain on each of its next `count` beats, starting with this one.
 pub fn Chain.beats(self, count: Size) -> List<Chain> {
   claim result.size == count

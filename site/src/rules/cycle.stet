@@ -1,6 +1,6 @@
 // Finds when a chain repeats itself.
 import ./chain { Chain, later }
-import ./group { group_count }
+import ./group { Group, Headcount, group_count }
 
 // A chain plays `lead_in` beats once, and then the same `length` beats for ever. It can only have a
 // lead-in if the last person has no string.
@@ -45,4 +45,27 @@ pub fn find_cycle(chain: Chain) -> Cycle {
 // How far round the loop a beat is, counting from 0. It's none during the lead-in.
 pub fn Cycle.position(self, beat: Size) -> Size? {
   if beat < @lead_in { none } else { (beat - @lead_in) % @length }
+}
+
+// A loop that has a squeeze in it can go through every pattern of hands but the empty one.
+pub fn longest_length(size: Headcount) -> Int { group_count(size) - 1 }
+
+// Reties the strings to make the longest loop. There are usually many ways, and `luck` picks one.
+// If nobody is squeezing, the first person starts.
+pub fn with_longest_loop(chain: Chain, luck: Size) -> Chain {
+  size = chain.size
+  squeezing = if chain.squeezing.is_empty() { Group.of([0]) } else { chain.squeezing }
+  for attempt in 0..group_count(size) {
+    last_string = Group.of([chain.last_person()])
+    tied = Group { bits: u16.wrap(luck + attempt) | last_string.bits }
+    retied = Chain(size, squeezing, tied)
+    if find_cycle(retied).length == longest_length(size) { return retied }
+  }
+
+  panic("a row of any size has a longest loop, as every degree has a primitive polynomial")
+}
+
+// Whether the last squeeze will drop off the end, and leave nobody squeezing.
+pub fn falls_silent(chain: Chain, cycle: Cycle) -> Bool {
+  chain.after(cycle.lead_in).squeezing.is_empty()
 }

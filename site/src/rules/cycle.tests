@@ -1,4 +1,3 @@
-import ./group { Group }
 import ./sketches { chain_of }
 
 type SmallCount = Int where 1 <= it <= 8
@@ -33,4 +32,15 @@ test "two beats are alike just if they're at the same place in the loop" (
     is_same_place = cycle.position(beat) is some(place) and cycle.position(other) == place
     expect (beats[beat] == beats[other]) == is_same_place
   }
+}
+
+test "a row of any size can be retied for the longest loop" (
+  luck: u16,
+  squeezing: Group,
+  size: Headcount,
+) {
+  chain = Chain(size, squeezing, Group {})
+  retied = with_longest_loop(chain, luck)
+  expect find_cycle(retied) == Cycle { lead_in: 0, length: 2.pow(size) - 1 }
+  expect retied.squeezing == chain.squeezing or chain.squeezing.is_empty()
 }
