@@ -3,6 +3,7 @@ import ./sound/speaker { Speaker, WebSpeaker }
 import ./studio
 import ./views/loop_report { LoopReport }
 import ./views/pegboard { Pegboard }
+import ./views/score { Score }
 import ./views/stage { Stage }
 import ./views/transport { Transport }
 
@@ -21,6 +22,7 @@ view Page() {
         <Transport/>
         <Stage/>
         <Pegboard/>
+        <Score/>
       </div>
       <div class="sidebar">
         <LoopReport/>

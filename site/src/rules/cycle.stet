@@ -47,6 +47,11 @@ pub fn Cycle.position(self, beat: Size) -> Size? {
   if beat < @lead_in { none } else { (beat - @lead_in) % @length }
 }
 
+// The earliest beat that has the same hands as this one.
+pub fn Cycle.first_beat_like(self, beat: Size) -> Size {
+  if @position(beat) is some(position) { @lead_in + position } else { beat }
+}
+
 // A loop that has a squeeze in it can go through every pattern of hands but the empty one.
 pub fn longest_length(size: Headcount) -> Int { group_count(size) - 1 }
 

@@ -28,6 +28,7 @@ test "two beats are alike just if they're at the same place in the loop" (
   chain = Chain(size, squeezing, tied)
   cycle = find_cycle(chain)
   beats = chain.beats(600)
+  expect beats[cycle.first_beat_like(beat)] == beats[beat]
   for other in beat + Int(1)..beats.size {
     is_same_place = cycle.position(beat) is some(place) and cycle.position(other) == place
     expect (beats[beat] == beats[other]) == is_same_place

@@ -1,0 +1,79 @@
+// Writes out what the band plays, a page at a time.
+import ../rules/band { Instrument, Note, notes_for }
+import ../studio
+
+const page_size = 32
+
+// Each instrument has a line, in pixels from the top, and a bell's higher notes climb above it.
+table line_of(instrument: Instrument) -> Int {
+  :chime     => 46
+  :handbell  => 79
+  :low_bell  => 98
+  :woodblock => 110
+  :shaker    => 120
+  :bass_drum => 130
+}
+
+pub view Score() {
+  live first = studio.playhead.beat.round_down(page_size)
+  live beats = studio.start.after(studio.cycle.first_beat_like(@first)).beats(page_size)
+
+  <section class="score" aria-label="The score">
+    <svg
+      height="140"
+      role="img"
+      aria-label="The notes of beats {@first + 1} to {@first + page_size}"
+    >
+      <rect
+        class="cursor"
+        x="{across(studio.playhead.beat % page_size)}%"
+        width="{across(1)}%"
+        height="100%"
+      />
+      for instrument in Instrument.all {
+        <line
+          class="staff {instrument.name}"
+          x2="100%"
+          y1={line_of(instrument)}
+          y2={line_of(instrument)}
+        />
+      }
+      for column, chain in @beats key column {
+        <svg
+          class="column"
+          x="{across(column)}%"
+          width="{across(1)}%"
+          data-beat={@first + column + 1}
+        >
+          <Barline beat={@first + column}/>
+          for note in notes_for(studio.song.band, chain) key note.instrument {
+            <Notehead note={note}/>
+          }
+        </svg>
+      }
+    </svg>
+  </section>
+}
+
+fn across(columns: Int) -> F64 { 100.0 * F64(columns) / F64(page_size) }
+
+view Notehead(note: Note) {
+  <rect
+    class="note {note.instrument.name}"
+    x={if note.instrument.is_bell() { "8%" } else { "32%" }}
+    width={if note.instrument.is_bell() { "84%" } else { "36%" }}
+    y={line_of(note.instrument) - 3 * note.degree - 3}
+    height="6"
+    rx="3"
+  />
+}
+
+// Marks the beats on which the loop starts.
+view Barline(beat: Size) {
+  if studio.cycle.position(beat) == 0 and studio.cycle.length > 1 {
+    <line class="barline" y2="100%"/>
+    if studio.cycle.length >= 5 {
+      <text x="6" y="13">"Loop {(beat - studio.cycle.lead_in) / studio.cycle.length + 1}"</text>
+    }
+  }
+}
