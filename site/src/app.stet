@@ -3,6 +3,7 @@ import ./sound/speaker { Speaker, WebSpeaker }
 import ./studio
 import ./views/loop_report { LoopReport }
 import ./views/pegboard { Pegboard }
+import ./views/rhythm_pad { RhythmPad }
 import ./views/score { Score }
 import ./views/stage { Stage }
 import ./views/transport { Transport }
@@ -26,6 +27,7 @@ view Page() {
       </div>
       <div class="sidebar">
         <LoopReport/>
+        <RhythmPad/>
       </div>
     </main>
     <tooltips.Tooltips/>

@@ -4,7 +4,7 @@ import ./rules/chain { Chain }
 import ./rules/cycle { find_cycle, with_longest_loop }
 import ./rules/group { Headcount, Person, group_count }
 import ./rules/playhead { Playhead }
-import ./rules/song { Scale, Tempo }
+import ./rules/song { Scale, Song, Tempo }
 import ./rules/tunes
 import ./sound/speaker { Speaker }
 
@@ -69,6 +69,13 @@ pub fn rewind() {
   @playhead = Playhead(@song.chain)
   @is_cued = true
   @rewind_count += 1
+}
+
+// Plays another song from its start.
+pub fn open(other: Song) {
+  @song = other
+  rewind()
+  play()
 }
 
 pub fn toggle_squeeze(person: Person) { go_on_from(@chain.with_squeeze_toggled(person)) }

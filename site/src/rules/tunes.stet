@@ -1,7 +1,7 @@
 // The songs that come with the page.
-import ./band { Part, Trigger }
+import ./band { Band, Part, Trigger }
 import ./chain { Chain }
-import ./group { Group, Person }
+import ./group { Group, Headcount, Person }
 import ./song { Song }
 
 fn watching(trigger: Trigger, people: [Person]) -> Part {
@@ -22,4 +22,21 @@ pub fn lantern_walk() -> Song {
     scale: :sunny,
     tempo: 220,
   }
+}
+
+// Every instrument waits for the last person, so the band plays that person's rhythm and no other.
+// The woodblock plays all of it.
+pub fn band_led_by_last(size: Headcount) -> Band {
+  [
+    following(size, :everyone, [0, 1, 3]),
+    following(size, :last, [0, 1, 2, 3]),
+    following(size, :everyone, [0, 2]),
+    following(size, :anyone, [0]),
+    following(size, :everyone, [0, 1]),
+    following(size, :everyone, [0, 4]),
+  ]
+}
+
+fn following(size: Headcount, trigger: Trigger, places_from_end: [Int]) -> Part {
+  watching(trigger, places_from_end.filter_map(back => Person.of(size - 1 - back)))
 }

@@ -1,6 +1,7 @@
 // Writes out what the band plays, a page at a time.
 import ../rules/band { Instrument, Note, notes_for }
 import ../studio
+import ../tapping
 
 const page_size = 32
 
@@ -30,6 +31,9 @@ pub view Score() {
         width="{across(1)}%"
         height="100%"
       />
+      if @first == 0 and not tapping.staged_steps.is_empty() {
+        <TappedPart step_count={tapping.staged_steps.size}/>
+      }
       for instrument in Instrument.all {
         <line
           class="staff {instrument.name}"
@@ -68,11 +72,18 @@ view Notehead(note: Note) {
   />
 }
 
+view TappedPart(step_count: Int) {
+  <rect class="tapped" width="{across(step_count)}%" height="100%"/>
+  if step_count >= 7 { <text class="yours" x="6" y="13">"Your rhythm"</text> }
+  <text class="yours" x="{across(step_count)}%" dx="6" y="13">"On its own"</text>
+}
+
 // Marks the beats on which the loop starts.
 view Barline(beat: Size) {
   if studio.cycle.position(beat) == 0 and studio.cycle.length > 1 {
     <line class="barline" y2="100%"/>
-    if studio.cycle.length >= 5 {
+    // The label is left out where it would run into another.
+    if studio.cycle.length >= 5 and (beat >= page_size or tapping.staged_steps.is_empty()) {
       <text x="6" y="13">"Loop {(beat - studio.cycle.lead_in) / studio.cycle.length + 1}"</text>
     }
   }

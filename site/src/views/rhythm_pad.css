@@ -1,0 +1,29 @@
+.rhythm { display: grid; gap: 0.55rem; padding: 0.9rem var(--edge); }
+h2, p { margin: 0; }
+
+.pad {
+  display: grid;
+  place-content: center;
+  gap: 0;
+  height: 4.6rem;
+  border: 2px solid #ffa176;
+  border-radius: 0.9rem;
+  background: #ffa1761f;
+  text-align: center;
+  touch-action: none;
+  user-select: none;
+  transition: background 200ms;
+}
+.pad:active { background: #ffa17680; transition: none; }
+.pad strong { color: #ffbe9f; font-size: 1.2rem; }
+
+.steps { display: grid; grid-template-columns: repeat(8, 1fr); gap: 0.25rem; }
+.step { height: 1.9rem; border: 1px dashed var(--input); border-radius: 0.4rem; color: var(--muted-foreground); font-size: 0.72rem; text-align: center; }
+.step.entered { border: none; background: var(--accent); color: var(--foreground); }
+.step[aria-pressed="true"] { background: #ffa176; color: var(--ink); font-weight: 700; }
+.step.current { box-shadow: 0 0 0 2px white; }
+
+.step-count { display: flex; align-items: center; }
+.step-count span { width: 4.6rem; text-align: center; }
+.clear { margin-left: auto; }
+.finding { min-height: 2lh; }

@@ -1,0 +1,123 @@
+// Where the player taps in a rhythm, corrects it, and has its chain built.
+import icons { Icon }
+import ../rules/chain { Chain }
+import ../rules/cycle { falls_silent, find_cycle }
+import ../rules/rhythm { max_steps }
+import ../tapping
+import ./wording { count_of_beats }
+
+pub view RhythmPad() {
+  <section class="panel rhythm" aria-label="Your rhythm">
+    <h2>"Teach them a rhythm"</h2>
+    <Pad/>
+    <Steps/>
+    <label class="ending">
+      <input
+        type="checkbox"
+        role="switch"
+        checked={tapping.ending == :repeat}
+        on.change={tapping.set_ending(if checked { :repeat } else { :wander })}
+      />
+      "Make them repeat it"
+    </label>
+    <p class="finding" role="status">
+      if tapping.found is some(chain) {
+        {describe(chain)}
+      } else {
+        "Tap at your own pace, press the steps, or try "
+        <button class="link" on.click={tapping.enter_example()}>"Shave and a Haircut"</button>
+        "."
+      }
+    </p>
+    <button
+      class.primary={tapping.found is not none}
+      disabled={tapping.found is none}
+      on.click={tapping.build()}
+    >
+      "Build the shortest chain"
+    </button>
+  </section>
+}
+
+// A tap is timed by its press, since a click only comes when the finger or key is lifted.
+view Pad() {
+  <button
+    class="plain pad"
+    aria-label="Tap"
+    on.pointerdown={if event.button == 0 { tapping.tap(event.time_stamp) }}
+    on.keydown={
+      if event.key != " " and event.key != "Enter" { return }
+      event.prevent_default()
+      if not event.repeat { tapping.tap(event.time_stamp) }
+    }
+    // A screen reader may send a click with no press before it.
+    on.click={if event.click_count == 0 { tapping.tap(event.time_stamp) }}
+  >
+    <strong>"Tap here"</strong>
+    <small>
+      if tapping.draft.is_cut_short {
+        "Only the first {max_steps} steps were kept."
+      } else if tapping.draft.steps.is_empty() {
+        "or on the T key"
+      } else {
+        "After a pause, tapping starts afresh."
+      }
+    </small>
+  </button>
+}
+
+view Steps() {
+  steps = tapping.draft.steps
+
+  <div class="steps">
+    for step in 0..max_steps {
+      <button
+        class="plain step"
+        class.entered={step < steps.size}
+        class.current={tapping.current_step == step}
+        aria-label="Step {step + 1}"
+        aria-pressed={steps.get(step) == true}
+        on.click={tapping.toggle_step(step)}
+      >
+        {step + 1}
+      </button>
+    }
+  </div>
+  <div class="step-count">
+    <button
+      class="icon small"
+      aria-label="Remove the last step"
+      data-tip="Remove the last step"
+      disabled={steps.is_empty()}
+      on.click={tapping.remove_step()}
+    >
+      <Icon name={icons.minus}/>
+    </button>
+    <span>{steps.size.with_noun("step", "steps")}</span>
+    <button
+      class="icon small"
+      aria-label="Add a rest"
+      data-tip="Add a rest"
+      disabled={steps.size == max_steps}
+      on.click={tapping.add_rest()}
+    >
+      <Icon name={icons.plus}/>
+    </button>
+    <button class="ghost small clear" disabled={steps.is_empty()} on.click={tapping.clear()}>
+      "Clear"
+    </button>
+  </div>
+}
+
+fn describe(chain: Chain) -> Text {
+  people = chain.size.with_noun("person", "people")
+  strings = chain.tied.count().with_noun("string", "strings")
+  cycle = find_cycle(chain)
+  sequel = if falls_silent(chain, cycle) {
+    "ends in silence"
+  } else {
+    "loops every {count_of_beats(cycle.length)}"
+  }
+
+  "That takes {people} and {strings}. Their chain {sequel}."
+}

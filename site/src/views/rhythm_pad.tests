@@ -1,0 +1,109 @@
+import test_tabs { BrowserTab, css, open_tab, wait }
+import ../reading { hands, text_of, tied }
+import ../rules/sketches { marks, sketch_of }
+import ../sound/listening { FakeSpeaker, heard }
+import ../sound/speaker { Speaker }
+
+with test_tabs, Speaker = FakeSpeaker {}
+
+fn draft(tab: BrowserTab) -> Text {
+  size = tab.count(css(".step.entered"))
+  sketch_of(List.filled_by(size, at => tab.attribute("Step {at + 1}", "aria-pressed") == "true"))
+}
+
+fn tap_out(tab: BrowserTab, sketch: Str) {
+  for is_hit in marks(sketch) {
+    if is_hit { tab.click("Tap") }
+    wait(250ms)
+  }
+}
+
+// Builds the chain, and says which of the next quarter seconds began with a sound.
+fn build_and_listen(tab: BrowserTab, beats: Size) -> Text {
+  var count = heard().size, sounded = List<Bool>()
+  tab.click("Build the shortest chain")
+  for beat in 0..beats {
+    wait(if beat == 0 { 125ms } else { 250ms })
+    sounded.push(heard().size > count)
+    count = heard().size
+  }
+
+  sketch_of(sounded)
+}
+
+test "a tapped rhythm is heard back at its own tempo, and then the chain goes on by itself" {
+  tab = open_tab("/")
+  tap_out(tab, "x...x..xx")
+  expect draft(tab) == "x...x..xx"
+  expect text_of(tab, ".finding")
+    == "That takes 4 people and 2 strings. Their chain loops every 15 beats."
+  expect build_and_listen(tab, 16) == "x...x..xx.x.xxxx"
+  expect tied(tab) == "3 4" and text_of(tab, ".length") == "15 beats"
+}
+
+test "the first step isn't lost if the music is already playing, or the chain is built twice" {
+  tab = open_tab("/")
+  tap_out(tab, "xx.x..x")
+  tab.click("Mute Woodblock")
+  tab.click("Play")
+  wait(900ms)
+  expect build_and_listen(tab, 3) == "xx."
+  expect build_and_listen(tab, 7) == "xx.x..x"
+}
+
+test "steps can be entered by hand, with rests at both ends, and made to repeat" {
+  tab = open_tab("/")
+  tab.type("Tempo", "240")
+  for step in [2, 4, 3, 4] { tab.click("Step {step}") }
+  for button in ["Add a rest", "Add a rest", "Remove the last step"] { tab.click(button) }
+  expect draft(tab) == ".xx.." and tab.is_visible("5 steps")
+  tab.click("Make them repeat it")
+  expect build_and_listen(tab, 15) == ".xx...xx...xx.."
+}
+
+test "tapping pauses the music, and a pause or Clear starts a new rhythm" {
+  tab = open_tab("/")
+  tab.click("Play")
+  tap_out(tab, "xxxx.........x.xx")
+  expect draft(tab) == "x.xx" and tab.is_visible("Play") and hands(tab) == "x..xx.."
+  tab.click("Clear")
+  expect draft(tab) == "" and tab.is_disabled("Build the shortest chain")
+  tap_out(tab, "x")
+  expect draft(tab) == "x"
+  tab.click("Add a rest")
+  expect text_of(tab, ".finding")
+    == "That takes 1 person and 0 strings. Their chain ends in silence."
+}
+
+test "the player is told when there are too many taps" {
+  tab = open_tab("/")
+  tap_out(tab, "xx.".repeat(7))
+  expect draft(tab) == "xx.xx.xx.xx.xx.x" and tab.is_disabled("Add a rest")
+  expect tab.is_visible("Only the first 16 steps were kept.")
+}
+
+test "a key that's held on the pad taps once, and so does a finger" {
+  tab = open_tab("/")
+  key = each("space", "enter")
+  tab.focus("Tap")
+  tab.key_down(key)
+  wait(200ms)
+  tab.key_repeat(key)
+  wait(200ms)
+  tab.key_up(key)
+  expect draft(tab) == "x"
+  tab.finger_down("Tap", 20.0, 20.0)
+  wait(200ms)
+  tab.finger_up()
+  expect draft(tab) == "xx"
+}
+
+test "the score marks the rhythm only while the chain is the one that was built" {
+  tab = open_tab("/")
+  tab.click("Shave and a Haircut")
+  tab.click("Build the shortest chain")
+  tab.click("One beat")
+  expect tab.attribute(css(".tapped"), "width") == "43.75%" and text_of(tab, ".step.current") == "2"
+  tab.click("String from person 1")
+  expect tab.count(css(".tapped, .step.current")) == 0
+}
