@@ -6,6 +6,7 @@ import ./views/pegboard { Pegboard }
 import ./views/rhythm_pad { RhythmPad }
 import ./views/score { Score }
 import ./views/stage { Stage }
+import ./views/toolbar { Toolbar }
 import ./views/transport { Transport }
 
 with Speaker = WebSpeaker {}
@@ -17,6 +18,7 @@ view Page() {
         <h1>"Pass the Squeeze Along"</h1>
         <p>"Long melodies from a few people and some string."</p>
       </hgroup>
+      <Toolbar/>
     </header>
     <main>
       <div class="panel machine" style.--people={studio.chain.size}>

@@ -11,7 +11,7 @@ import ./sound/speaker { Speaker }
 // Each beat is sounded this long after it's due, so a timer that's a little late can't be heard.
 const sound_delay = 60ms
 
-pub var song = tunes.lantern_walk()
+pub var song = tunes.lantern_walk
 pub var playhead = Playhead(@song.chain)
 pub var is_playing = false
 

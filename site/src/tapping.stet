@@ -1,9 +1,9 @@
 // The rhythm that the player is entering, and the chain that would play it.
+import ./rules/arranging { band_led_by_last }
 import ./rules/chain { Chain }
 import ./rules/rhythm { Ending, Rhythm, max_steps, shortest_chain }
 import ./rules/song { Song }
 import ./rules/taps { Taps, Transcript }
-import ./rules/tunes { band_led_by_last }
 import ./sound/speaker { Speaker }
 import ./studio
 

@@ -1,0 +1,22 @@
+// The buttons that act on the whole song.
+import icons { Icon }
+import widgets/menus
+import ../rules/arranging { random_song }
+import ../rules/tunes
+import ../studio
+
+pub view Toolbar() {
+  <div class="toolbar">
+    <menus.Menu>
+      view label() { <Icon name={icons.music}/> "Tunes" }
+      for tune in tunes.all {
+        <menus.MenuItem aria-label={tune.title} on.click={studio.open(tune.song)}>
+          <span class="tune">{tune.title}<small class="hint">{tune.blurb}</small></span>
+        </menus.MenuItem>
+      }
+    </menus.Menu>
+    <button on.click={studio.open(random_song(Random.below(1_000_000_000)))}>
+      <Icon name={icons.dices}/>"Surprise me"
+    </button>
+  </div>
+}
