@@ -1,5 +1,6 @@
 // The song that's open, and the playing of it.
-import ./rules/band { Instrument, Trigger, notes_for }
+import extra/undo
+import ./rules/band { Instrument, Part, Trigger, notes_for }
 import ./rules/chain { Chain }
 import ./rules/cycle { find_cycle, with_longest_loop }
 import ./rules/group { Headcount, Person, group_count }
@@ -14,10 +15,14 @@ const sound_delay = 60ms
 pub var song = tunes.lantern_walk
 pub var playhead = Playhead(@song.chain)
 pub var is_playing = false
+pub var history = undo.History<Song>.new()
 
 // Whether the beat that's showing has still to be sounded.
 var is_cued = true
 var rewind_count = 0
+
+// Whether the latest change was to the tempo.
+var is_sliding = false
 
 pub live start = @song.chain
 pub live cycle = find_cycle(@start)
@@ -73,7 +78,7 @@ pub fn rewind() {
 
 // Plays another song from its start.
 pub fn open(other: Song) {
-  @song = other
+  change_to(other)
   rewind()
   play()
 }
@@ -90,27 +95,57 @@ pub fn tie_longest_loop() {
   go_on_from(with_longest_loop(@chain, Random.below(group_count(@chain.size))))
 }
 
+// The player changes the chain that they can see, so that becomes the song's start, and no squeeze
+// jumps to another place.
+fn go_on_from(changed: Chain) {
+  change_to(Song { ..@song, chain: changed })
+  @playhead = Playhead(changed)
+}
+
 pub fn toggle_watched(instrument: Instrument, person: Person) {
-  edit part = @song.band[Int(instrument)]
-  part.watched = part.watched.toggled(person)
+  change_part(instrument, part => part.watched = part.watched.toggled(person))
 }
 
 pub fn toggle_muted(instrument: Instrument) {
-  edit part = @song.band[Int(instrument)]
-  part.is_muted = not part.is_muted
+  change_part(instrument, part => part.is_muted = not part.is_muted)
 }
 
 pub fn set_trigger(instrument: Instrument, trigger: Trigger) {
-  @song.band[Int(instrument)].trigger = trigger
+  change_part(instrument, part => part.trigger = trigger)
 }
 
-pub fn set_scale(scale: Scale) { @song.scale = scale }
+fn change_part(instrument: Instrument, change: fn(edit Part)) {
+  var band = @song.band
+  change(edit band[Int(instrument)])
+  change_to(Song { ..@song, band })
+}
 
-pub fn set_tempo(tempo: Tempo) { @song.tempo = tempo }
+pub fn set_scale(scale: Scale) { change_to(Song { ..@song, scale }) }
 
-// The player changes the chain that they can see, so that becomes the song's start, and no squeeze
-// jumps to another place.
-fn go_on_from(start: Chain) {
-  @song.chain = start
-  @playhead = Playhead(start)
+// A slider passes through many values, and one Undo takes them all back.
+pub fn set_tempo(tempo: Tempo) {
+  if tempo == @song.tempo { return }
+  if @is_sliding { @song.tempo = tempo } else { change_to(Song { ..@song, tempo }) }
+  @is_sliding = true
+}
+
+fn change_to(changed: Song) {
+  if changed != @song { @history.record(@song) }
+  @song = changed
+  @is_sliding = false
+}
+
+pub fn undo_change() {
+  @history.undo(edit @song)
+  follow_history()
+}
+
+pub fn redo_change() {
+  @history.redo(edit @song)
+  follow_history()
+}
+
+fn follow_history() {
+  @is_sliding = false
+  if @song.chain != @playhead.start { rewind() }
 }

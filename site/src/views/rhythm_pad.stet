@@ -1,9 +1,10 @@
 // Where the player taps in a rhythm, corrects it, and has its chain built.
-import icons { Icon }
+import icons
 import ../rules/chain { Chain }
 import ../rules/cycle { falls_silent, find_cycle }
 import ../rules/rhythm { max_steps }
 import ../tapping
+import ./icon_button { IconButton }
 import ./wording { count_of_beats }
 
 pub view RhythmPad() {
@@ -84,25 +85,19 @@ view Steps() {
     }
   </div>
   <div class="step-count">
-    <button
-      class="icon small"
-      aria-label="Remove the last step"
-      data-tip="Remove the last step"
+    <IconButton
+      label="Remove the last step"
+      icon={icons.minus}
       disabled={steps.is_empty()}
       on.click={tapping.remove_step()}
-    >
-      <Icon name={icons.minus}/>
-    </button>
+    />
     <span>{steps.size.with_noun("step", "steps")}</span>
-    <button
-      class="icon small"
-      aria-label="Add a rest"
-      data-tip="Add a rest"
+    <IconButton
+      label="Add a rest"
+      icon={icons.plus}
       disabled={steps.size == max_steps}
       on.click={tapping.add_rest()}
-    >
-      <Icon name={icons.plus}/>
-    </button>
+    />
     <button class="ghost small clear" disabled={steps.is_empty()} on.click={tapping.clear()}>
       "Clear"
     </button>

@@ -11,7 +11,7 @@
 .wings { display: flex; flex-direction: column; justify-content: space-between; padding: 0.9rem 2.25rem 0.9rem 0; }
 .forecast { margin: 0; font: italic 1.05rem / 1.35 var(--font-heading); }
 .headcount { display: flex; align-items: center; gap: 0.25rem; white-space: nowrap; }
-.headcount button { border: 1px solid var(--input); }
+.headcount :global(button) { border: 1px solid var(--input); }
 .headcount span { width: 5.2rem; text-align: center; font-weight: 600; }
 
 .hint {

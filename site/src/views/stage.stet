@@ -1,34 +1,29 @@
 // The row of people, their strings, and the lantern that counts the tugs.
-import icons { Icon }
+import icons
 import ../rules/chain { Chain }
 import ../rules/group { Headcount, Person, max_people }
 import ../studio
 import ./figure { Figure }
+import ./icon_button { IconButton }
 
 pub view Stage() {
   <section class="stage" aria-label="The chain" style.--beat="{60_000 / studio.song.tempo}ms">
     <div class="wings">
       <p class="forecast">{forecast(studio.chain)}</p>
       <div class="headcount">
-        <button
-          class="icon small"
-          aria-label="Remove the last person"
-          data-tip="Remove the last person"
+        <IconButton
+          label="Remove the last person"
+          icon={icons.minus}
           disabled={studio.chain.size == 1}
           on.click={studio.add_people(-1)}
-        >
-          <Icon name={icons.minus}/>
-        </button>
+        />
         <span>{studio.chain.size.with_noun("person", "people")}</span>
-        <button
-          class="icon small"
-          aria-label="Add a person"
-          data-tip="Add a person"
+        <IconButton
+          label="Add a person"
+          icon={icons.plus}
           disabled={studio.chain.size == max_people}
           on.click={studio.add_people(1)}
-        >
-          <Icon name={icons.plus}/>
-        </button>
+        />
       </div>
     </div>
     <div class="troupe">

@@ -4,6 +4,7 @@ import widgets/menus
 import ../rules/arranging { random_song }
 import ../rules/tunes
 import ../studio
+import ./icon_button { IconButton }
 
 pub view Toolbar() {
   <div class="toolbar">
@@ -18,5 +19,17 @@ pub view Toolbar() {
     <button on.click={studio.open(random_song(Random.below(1_000_000_000)))}>
       <Icon name={icons.dices}/>"Surprise me"
     </button>
+    <IconButton
+      label="Undo"
+      icon={icons.undo_2}
+      disabled={not studio.history.can_undo()}
+      on.click={studio.undo_change()}
+    />
+    <IconButton
+      label="Redo"
+      icon={icons.redo_2}
+      disabled={not studio.history.can_redo()}
+      on.click={studio.redo_change()}
+    />
   </div>
 }

@@ -22,3 +22,28 @@ test "each surprise is another chain" {
   tab.click("Surprise me")
   expect (hands(tab), tied(tab)) != first and tab.is_visible("Pause")
 }
+
+test "Undo brings back the song that a built chain replaced, and Redo replaces it again" {
+  tab = open_tab("/")
+  expect tab.is_disabled("Undo") and tab.is_disabled("Redo")
+  tab.click("Step 3")
+  tab.click("Build the shortest chain")
+  tab.click("Build the shortest chain")
+  tab.click("Undo")
+  expect hands(tab) == "x..xx.." and text_of(tab, ".length") == "127 beats"
+  expect text_of(tab, ".handbell .peg.lit") == "1 4" and tab.is_disabled("Undo")
+  tab.click("Redo")
+  expect hands(tab) == "x.." and text_of(tab, ".length") == "3 beats"
+}
+
+test "undoing a change to the band or the tempo doesn't move the squeezes" {
+  tab = open_tab("/")
+  tab.type("Tempo", "100")
+  tab.click("Handbell watches person 1")
+  for tempo in [110, 120, 130] { tab.type("Tempo", "{tempo}") }
+  tab.click("One beat")
+  tab.click("Undo")
+  expect tab.value("Tempo") == "100" and text_of(tab, ".handbell .peg.lit") == "1"
+  tab.click("Undo")
+  expect hands(tab) == ".x..xx." and text_of(tab, ".handbell .peg.lit") == "2"
+}
