@@ -1,3 +1,4 @@
+import widgets/toasts
 import widgets/tooltips
 import ./sound/speaker { Speaker, WebSpeaker }
 import ./studio
@@ -33,5 +34,6 @@ view Page() {
       </div>
     </main>
     <tooltips.Tooltips/>
+    <toasts.ToastList/>
   </div>
 }

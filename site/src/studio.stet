@@ -1,18 +1,18 @@
 // The song that's open, and the playing of it.
 import extra/undo
+import ./keeping
 import ./rules/band { Instrument, Part, Trigger, notes_for }
 import ./rules/chain { Chain }
 import ./rules/cycle { find_cycle, with_longest_loop }
 import ./rules/group { Headcount, Person, group_count }
 import ./rules/playhead { Playhead }
 import ./rules/song { Scale, Song, Tempo }
-import ./rules/tunes
 import ./sound/speaker { Speaker }
 
 // Each beat is sounded this long after it's due, so a timer that's a little late can't be heard.
 const sound_delay = 60ms
 
-pub var song = tunes.lantern_walk
+pub var song = keeping.opening_song()
 pub var playhead = Playhead(@song.chain)
 pub var is_playing = false
 pub var history = undo.History<Song>.new()
@@ -125,14 +125,17 @@ pub fn set_scale(scale: Scale) { change_to(Song { ..@song, scale }) }
 // A slider passes through many values, and one Undo takes them all back.
 pub fn set_tempo(tempo: Tempo) {
   if tempo == @song.tempo { return }
-  if @is_sliding { @song.tempo = tempo } else { change_to(Song { ..@song, tempo }) }
+  if not @is_sliding { @history.record(@song) }
+  @song.tempo = tempo
   @is_sliding = true
+  keeping.save(@song)
 }
 
 fn change_to(changed: Song) {
   if changed != @song { @history.record(@song) }
   @song = changed
   @is_sliding = false
+  keeping.save(@song)
 }
 
 pub fn undo_change() {
@@ -147,5 +150,6 @@ pub fn redo_change() {
 
 fn follow_history() {
   @is_sliding = false
+  keeping.save(@song)
   if @song.chain != @playhead.start { rewind() }
 }

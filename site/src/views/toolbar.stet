@@ -1,6 +1,7 @@
 // The buttons that act on the whole song.
 import icons { Icon }
 import widgets/menus
+import ../keeping
 import ../rules/arranging { random_song }
 import ../rules/tunes
 import ../studio
@@ -19,6 +20,7 @@ pub view Toolbar() {
     <button on.click={studio.open(random_song(Random.below(1_000_000_000)))}>
       <Icon name={icons.dices}/>"Surprise me"
     </button>
+    <button on.click={keeping.copy_link(studio.song)}><Icon name={icons.link}/>"Copy link"</button>
     <IconButton
       label="Undo"
       icon={icons.undo_2}

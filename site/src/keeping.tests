@@ -1,0 +1,51 @@
+import test_tabs { open_tab }
+import ./reading { hands, text_of, tied }
+
+with test_tabs
+
+const link = "/?song=3.1.6.2.90-0.0.0-3.2.0-0.0.0-4.0.1-0.0.0-0.0.0"
+
+test "a link opens its song, and Copy link gives the same link" {
+  tab = open_tab(link)
+  expect hands(tab) == "x.."
+    and tied(tab) == "2 3"
+    and text_of(tab, ".silenced .name") == "Woodblock"
+  expect tab.value("Tempo") == "90" and tab.value("Scale") == "misty"
+  expect tab.value("Handbell plays on") == "odd"
+  tab.click("Copy link")
+  expect tab.copied() is some(copied) and copied.starts_with("http") and copied.ends_with(link)
+}
+
+test "a change outlasts a reload, and so does an Undo, even if the storage is full" {
+  tab = open_tab(each("/", link))
+  tab.set_storage_full(each(false, true))
+  tab.click("String from person 1")
+  changed = tied(tab)
+  tab.click("String from person 2")
+  tab.click("Undo")
+  tab.reload()
+  expect tied(tab) == changed
+}
+
+test "looking at a friend's link leaves one's own song alone" {
+  own = open_tab("/")
+  own.click("String from person 1")
+  expect tied(open_tab(link)) == "2 3"
+  own.reload()
+  expect tied(own) == "1 3 7"
+}
+
+test "two tabs keep their own songs, and the latest change is the one that's saved" {
+  (first, second) = (open_tab("/"), open_tab("/"))
+  second.click("String from person 2")
+  first.click("String from person 1")
+  expect tied(second) == "2 3 7" and tied(open_tab("/")) == "1 3 7"
+}
+
+test "a damaged link is reported, and a damaged save is passed over" {
+  tab = open_tab("/?song=3.1.6")
+  expect tab.is_visible("That link is damaged, so its song couldn't be opened.")
+  tab.store(:local, "song", "nonsense")
+  tab.visit("/")
+  expect tied(tab) == "3 7"
+}
