@@ -1,5 +1,6 @@
 import widgets/toasts
 import widgets/tooltips
+import ./keys
 import ./sound/speaker { Speaker, WebSpeaker }
 import ./studio
 import ./views/loop_report { LoopReport }
@@ -13,7 +14,7 @@ import ./views/transport { Transport }
 with Speaker = WebSpeaker {}
 
 view Page() {
-  <div class="page dark">
+  <div class="page dark" on.keydown={keys.press(event)}>
     <header>
       <hgroup>
         <h1>"Pass the Squeeze Along"</h1>

@@ -5,9 +5,12 @@ import ../keeping
 import ../rules/arranging { random_song }
 import ../rules/tunes
 import ../studio
+import ./help { Help }
 import ./icon_button { IconButton }
 
 pub view Toolbar() {
+  var shows_help = false
+
   <div class="toolbar">
     <menus.Menu>
       view label() { <Icon name={icons.music}/> "Tunes" }
@@ -33,5 +36,11 @@ pub view Toolbar() {
       disabled={not studio.history.can_redo()}
       on.click={studio.redo_change()}
     />
+    <IconButton
+      label="How it works"
+      icon={icons.circle_question_mark}
+      on.click={@shows_help = true}
+    />
   </div>
+  if @shows_help { <Help on.close={@shows_help = false}/> }
 }

@@ -1,0 +1,30 @@
+// The keyboard's shortcuts.
+import widgets/shortcuts { Command }
+import ./studio
+import ./tapping
+
+pub type Shortcut = play | step | rewind | tap | undo | redo
+
+pub const commands: List<Command<Shortcut>> = [
+  Command { id: :play, label: "Play or pause", keys: "p" },
+  Command { id: :step, label: "One beat", keys: "b" },
+  Command { id: :rewind, label: "Rewind", keys: "r" },
+  Command { id: :tap, label: "Tap a rhythm", keys: "t" },
+  Command { id: :undo, label: "Undo", keys: "mod+z" },
+  Command { id: :redo, label: "Redo", keys: "mod+shift+z" },
+]
+
+var listener = shortcuts.Listener()
+
+pub fn press(key: KeyEvent) {
+  shortcut = @listener.press(key, commands) else return
+  if key.repeat and shortcut is :play | :rewind | :tap { return }
+  match shortcut {
+    :play => studio.toggle_playing()
+    :step => studio.step()
+    :rewind => studio.rewind()
+    :tap => tapping.tap(key.time_stamp)
+    :undo => studio.undo_change()
+    :redo => studio.redo_change()
+  }
+}
