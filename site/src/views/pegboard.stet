@@ -32,6 +32,7 @@ view Player(instrument: Instrument, part: Part) {
       <button
         class="plain name"
         aria-label="Mute {instrument.label}"
+        data-tip={if part.is_muted { "Unmute" } else { "Mute" }}
         aria-pressed={part.is_muted}
         on.click={studio.toggle_muted(instrument)}
       >

@@ -33,11 +33,17 @@ pub view RhythmPad() {
     <button
       class.primary={tapping.found is not none}
       disabled={tapping.found is none}
-      on.click={tapping.build()}
+      on.click={build_and_show()}
     >
       "Build the shortest chain"
     </button>
   </section>
+}
+
+// On a narrow screen, the stage is far above this panel.
+fn build_and_show() {
+  tapping.build()
+  Window.scroll_into_view("stage")
 }
 
 // A tap is timed by its press, since a click only comes when the finger or key is lifted.

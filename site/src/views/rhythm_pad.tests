@@ -107,3 +107,12 @@ test "the score marks the rhythm only while the chain is the one that was built"
   tab.click("String from person 1")
   expect tab.count(css(".tapped, .step.current")) == 0
 }
+
+test "on a phone, building a chain brings the stage into view" {
+  tab = open_tab("/")
+  tab.resize(390, 700)
+  tab.click("Shave and a Haircut")
+  expect tab.bounding_box(css(".stage")).y < -200.0
+  tab.click("Build the shortest chain")
+  expect -1.0 <= tab.bounding_box(css(".stage")).y < 400.0
+}

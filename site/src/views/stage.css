@@ -3,13 +3,16 @@
   grid-template: 15.5rem auto / var(--gutter) minmax(0, 1fr);
   padding: 0.75rem var(--edge) 0;
   background:
-    radial-gradient(60% 34% at 22% 92%, #3b2a5c 99%, transparent),
+    radial-gradient(circle at 30% 20%, #fff9 0.5px, transparent 1.5px) 0 0 / 173px 130px repeat-x,
+    radial-gradient(circle at 70% 55%, #fff6 0.5px, transparent 1.5px) 0 0 / 251px 130px repeat-x,
+    radial-gradient(circle at 90% 35%, #fff8 0.5px, transparent 1.5px) 0 0 / 397px 130px repeat-x,
+    radial-gradient(75% 62% at 22% 120%, #3b2a5c 99%, transparent),
     radial-gradient(55% 42% at 85% 95%, #49316a 99%, transparent),
     linear-gradient(#1b1846, #3d2a6b 45%, #94497a 78%);
 }
 
-.wings { display: flex; flex-direction: column; justify-content: space-between; padding: 0.9rem 2.25rem 0.9rem 0; }
-.forecast { margin: 0; font: italic 1.05rem / 1.35 var(--font-heading); }
+.wings { display: flex; flex-direction: column; justify-content: space-between; padding: 0.9rem 1.75rem 0.9rem 0; }
+.forecast { margin: 0; font: italic 1.05rem / 1.35 var(--font-heading); white-space: pre-line; }
 .headcount { display: flex; align-items: center; gap: 0.25rem; white-space: nowrap; }
 .headcount :global(button) { border: 1px solid var(--input); }
 .headcount span { width: 5.2rem; text-align: center; font-weight: 600; }
@@ -87,6 +90,6 @@
 @media (max-width: 44rem) {
   .stage { grid-template: auto 11rem auto / minmax(0, 1fr); }
   .wings { flex-direction: row; align-items: start; gap: 0.5rem; height: 4rem; padding: 0; }
-  .forecast { font-size: 0.9rem; }
+  .forecast { font-size: 0.85rem; }
   .lantern { width: 1.5rem; height: 2rem; font-size: 0.85rem; }
 }

@@ -7,7 +7,12 @@ import ./figure { Figure }
 import ./icon_button { IconButton }
 
 pub view Stage() {
-  <section class="stage" aria-label="The chain" style.--beat="{60_000 / studio.song.tempo}ms">
+  <section
+    id="stage"
+    class="stage"
+    aria-label="The chain"
+    style.--beat="{60_000 / studio.song.tempo}ms"
+  >
     <div class="wings">
       <p class="forecast">{forecast(studio.chain)}</p>
       <div class="headcount">
@@ -41,9 +46,9 @@ pub view Stage() {
 fn forecast(chain: Chain) -> Text {
   tugs = chain.tugging().count().with_noun("string tugs", "strings tug")
   if chain.next().squeezing.has(0) {
-    "{tugs}. That's odd, so person 1 squeezes next."
+    "{tugs}. That's odd,\nso person 1 squeezes next."
   } else {
-    "{tugs}. That's even, so person 1 rests next."
+    "{tugs}. That's even,\nso person 1 rests next."
   }
 }
 

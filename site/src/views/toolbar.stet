@@ -23,7 +23,9 @@ pub view Toolbar() {
     <button on.click={studio.open(random_song(Random.below(1_000_000_000)))}>
       <Icon name={icons.dices}/>"Surprise me"
     </button>
-    <button on.click={keeping.copy_link(studio.song)}><Icon name={icons.link}/>"Copy link"</button>
+    <button aria-label="Copy link" on.click={keeping.copy_link(studio.song)}>
+      <Icon name={icons.link}/><span class="wide-only">"Copy link"</span>
+    </button>
     <IconButton
       label="Undo"
       icon={icons.undo_2}

@@ -6,6 +6,7 @@
 select { width: auto; border-color: var(--border); }
 
 @media (max-width: 44rem) {
-  .tempo { flex: 1 1 13rem; }
-  .tempo input { flex: 1; width: 4rem; }
+  .transport { column-gap: 0.25rem; }
+  .tempo { flex: 1 1 10rem; flex-direction: column; align-items: start; gap: 0; }
+  .tempo input { width: 92%; }
 }
