@@ -12,22 +12,31 @@
   --secondary: #372d5e;
   --muted-foreground: #bab0da;
   --border: #382f5c;
-  --input: #8377b0;
+  --input: #958ac0;
+  --sidebar: #1e1838;
   --primary: #ffc65c;
+  --primary-text: #ffc65c;
   --primary-foreground: #21142e;
   --squeeze: #ffc65c;
   --ink: #21142e;
   --font-sans: "Avenir Next", "Segoe UI", Roboto, "Liberation Sans", sans-serif;
   --font-heading: "Iowan Old Style", "Palatino Linotype", "Liberation Serif", serif;
 
-  /* The stage, the band and the score share these, so that their columns line up. */
+  /* The stage and the band share these, so that their columns line up. */
   --edge: 1.1rem;
   --gutter: 14rem;
   --place: 7rem;
 }
 
 .page { max-width: 90rem; margin-inline: auto; padding: 0.9rem 1.25rem 2rem; }
-.page > header { display: flex; flex-wrap: wrap; align-items: center; justify-content: space-between; gap: 0.5rem 1rem; margin-bottom: 0.8rem; }
+.page > header {
+  display: flex;
+  flex-wrap: wrap;
+  align-items: center;
+  justify-content: space-between;
+  gap: 0.5rem 1rem;
+  margin-bottom: 0.8rem;
+}
 hgroup { display: flex; flex-wrap: wrap; align-items: baseline; gap: 0 1rem; }
 h1 { color: var(--squeeze); font-size: 1.9rem; font-style: italic; }
 h2 { font-size: 1.2rem; }

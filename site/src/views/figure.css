@@ -10,7 +10,12 @@
 .hair-2 { --hair: #c98b3a; }
 
 .arms { position: absolute; inset: 0; width: 100%; height: 100%; overflow: visible; }
-.arms path { fill: none; stroke-linecap: round; stroke-linejoin: round; vector-effect: non-scaling-stroke; }
+.arms path {
+  fill: none;
+  stroke-linecap: round;
+  stroke-linejoin: round;
+  vector-effect: non-scaling-stroke;
+}
 .sleeves { stroke: var(--shirt); stroke-width: min(9px, 13cqw); transition: stroke 120ms; }
 .hands { stroke: var(--skin); stroke-width: min(11px, 17cqw); }
 

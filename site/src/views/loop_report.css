@@ -1,7 +1,17 @@
-.report { display: grid; grid-template-columns: 7.2rem minmax(0, 1fr); align-items: center; gap: 0.5rem; padding: 0.9rem var(--edge); }
+.report {
+  display: grid;
+  grid-template-columns: 7.2rem minmax(0, 1fr);
+  align-items: center;
+  gap: 0.5rem;
+  padding: 0.9rem var(--edge);
+}
 .report > p, .report > button { grid-column: 1 / -1; }
 .report > :global(svg) { max-width: 14rem; margin-inline: auto; }
 p { margin: 0; }
-.length strong { display: block; color: var(--squeeze); font: 700 2.5rem / 1.15 var(--font-heading); }
+.length strong {
+  display: block;
+  color: var(--squeeze);
+  font: 700 2.5rem / 1.15 var(--font-heading);
+}
 .progress { margin-top: 0.5rem; font-variant-numeric: tabular-nums; }
 .verdict { min-height: 2lh; }

@@ -18,7 +18,14 @@ h2, p { margin: 0; }
 .pad strong { color: #ffbe9f; font-size: 1.2rem; }
 
 .steps { display: grid; grid-template-columns: repeat(8, 1fr); gap: 0.25rem; }
-.step { height: 1.9rem; border: 1px dashed var(--input); border-radius: 0.4rem; color: var(--muted-foreground); font-size: 0.72rem; text-align: center; }
+.step {
+  height: 1.9rem;
+  border: 1px dashed var(--input);
+  border-radius: 0.4rem;
+  color: var(--muted-foreground);
+  font-size: 0.72rem;
+  text-align: center;
+}
 .step.entered { border: none; background: var(--accent); color: var(--foreground); }
 .step[aria-pressed="true"] { background: #ffa176; color: var(--ink); font-weight: 700; }
 .step.current { box-shadow: 0 0 0 2px white; }

@@ -1,5 +1,11 @@
 .score { padding: 0 var(--edge) var(--edge); }
-.score > svg { display: block; width: 100%; height: 140px; border-radius: 0.5rem; background: var(--background); }
+.score > svg {
+  display: block;
+  width: 100%;
+  height: 140px;
+  border-radius: 0.5rem;
+  background: var(--background);
+}
 .column { overflow: visible; }
 .cursor { fill: #ffffff1c; }
 .tapped { fill: #ffa1761f; }

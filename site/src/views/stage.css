@@ -2,6 +2,7 @@
   display: grid;
   grid-template: 15.5rem auto / var(--gutter) minmax(0, 1fr);
   padding: 0.75rem var(--edge) 0;
+  /* These are three layers of stars, two hills and the sky. */
   background:
     radial-gradient(circle at 30% 20%, #fff9 0.5px, transparent 1.5px) 0 0 / 173px 130px repeat-x,
     radial-gradient(circle at 70% 55%, #fff6 0.5px, transparent 1.5px) 0 0 / 251px 130px repeat-x,
@@ -11,7 +12,12 @@
     linear-gradient(#1b1846, #3d2a6b 45%, #94497a 78%);
 }
 
-.wings { display: flex; flex-direction: column; justify-content: space-between; padding: 0.9rem 1.75rem 0.9rem 0; }
+.wings {
+  display: flex;
+  flex-direction: column;
+  justify-content: space-between;
+  padding: 0.9rem 1.75rem 0.9rem 0;
+}
 .forecast { margin: 0; font: italic 1.05rem / 1.35 var(--font-heading); white-space: pre-line; }
 .headcount { display: flex; align-items: center; gap: 0.25rem; white-space: nowrap; }
 .headcount :global(button) { border: 1px solid var(--input); }
@@ -25,10 +31,21 @@
   text-align: center;
 }
 
-.troupe { position: relative; display: flex; flex-direction: column; max-width: calc(var(--people) * var(--place)); }
+.troupe {
+  position: relative;
+  display: flex;
+  flex-direction: column;
+  max-width: calc(var(--people) * var(--place));
+}
 
 /* The first person holds the lantern's pole. */
-.troupe::before { content: ""; position: absolute; inset: 25% auto 0 -2px; width: 4px; background: #b98a5a; }
+.troupe::before {
+  content: "";
+  position: absolute;
+  inset: 25% auto 0 -2px;
+  width: 4px;
+  background: #b98a5a;
+}
 
 .rigging { position: relative; flex: 1; }
 .rigging svg { position: absolute; inset: 0; width: 100%; height: 100%; overflow: visible; }
@@ -50,7 +67,11 @@
   font-weight: 700;
   transition: box-shadow 120ms;
 }
-.lantern.lit { background: var(--squeeze); color: var(--ink); box-shadow: 0 0 2rem 0.4rem #ffb84d80; }
+.lantern.lit {
+  background: var(--squeeze);
+  color: var(--ink);
+  box-shadow: 0 0 2rem 0.4rem #ffb84d80;
+}
 
 .place { container-type: inline-size; display: grid; justify-items: center; gap: 0.3rem; }
 .knot {

@@ -1,8 +1,19 @@
-.transport { display: flex; flex-wrap: wrap; align-items: center; gap: 0.5rem; padding: 0.6rem var(--edge); }
+.transport {
+  display: flex;
+  flex-wrap: wrap;
+  align-items: center;
+  gap: 0.5rem;
+  padding: 0.6rem var(--edge);
+}
 .play { width: 6.5rem; border-radius: 2rem; font-weight: 700; }
 .tempo { display: flex; align-items: center; gap: 0.6rem; margin-left: auto; }
 .tempo input { width: 8rem; }
-.tempo span { width: 8.5rem; color: var(--muted-foreground); font-size: 0.85rem; white-space: nowrap; }
+.tempo span {
+  width: 8.5rem;
+  color: var(--muted-foreground);
+  font-size: 0.85rem;
+  white-space: nowrap;
+}
 select { width: auto; border-color: var(--border); }
 
 @media (max-width: 44rem) {
