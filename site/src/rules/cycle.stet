@@ -2,6 +2,8 @@
 import ./chain { Chain, later }
 import ./group { Group, Headcount, group_count }
 
+part cycle_lemmas
+
 // A chain plays `lead_in` beats once, and then the same `length` beats for ever. It can only have a
 // lead-in if the last person has no string.
 pub data Cycle { lead_in: Size, length: Size } where length >= 1
@@ -17,6 +19,7 @@ pub spec fn is_true_repeat(chain: Chain, cycle: Cycle) -> Bool {
 pub fn find_cycle(chain: Chain) -> Cycle {
   claim is_true_repeat(chain, result)
   claim terminates
+  claim never panics
 
   var first_seen: List<Size?> = List.filled(group_count(chain.size), none)
   var now = chain, beat: Size = 0
@@ -30,6 +33,7 @@ pub fn find_cycle(chain: Chain) -> Cycle {
       }
     }
 
+    invariant beat + first_seen.count(seen => seen is none) == first_seen.size
     decreases first_seen.count(seen => seen is none)
 
     if first_seen[now.squeezing.bits] is some(earlier) {
@@ -39,6 +43,19 @@ pub fn find_cycle(chain: Chain) -> Cycle {
     first_seen[now.squeezing.bits] = beat
     now = now.next()
     beat += 1
+  }
+}
+
+// However long someone listens, the hands come back after just the reported number of beats, and
+// never sooner.
+pub proof fn repeats_for_ever(chain: Chain, cycle: Cycle, beat: Int) {
+  require is_true_repeat(chain, cycle) and beat >= cycle.lead_in
+  claim later(chain, beat + cycle.length) == later(chain, beat)
+  claim every gap in 1..cycle.length { later(chain, beat + gap) != later(chain, beat) }
+
+  stays_alike(chain, cycle.lead_in, cycle.length, beat)
+  prove every gap in 1..cycle.length { later(chain, beat + gap) != later(chain, beat) } by {
+    never_sooner(chain, cycle, beat, gap)
   }
 }
 

@@ -30,6 +30,7 @@ pub fn shortest_chain(rhythm: Rhythm, ending: Ending) -> Chain {
   }
 
   claim terminates
+  claim never panics
 
   for size in 1..rhythm.size {
     invariant every other: Chain {
