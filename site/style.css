@@ -2,7 +2,9 @@
 
 @palette { color: #ffc65c }
 
+/* It is always evening here, whatever the device prefers. */
 :root, .page {
+  color-scheme: dark;
   --background: #130f26;
   --foreground: #f5f0ff;
   --card: #1e1838;
@@ -14,6 +16,8 @@
   --border: #382f5c;
   --input: #958ac0;
   --sidebar: #1e1838;
+  --selected: #372d5e;
+  --destructive: #ffa8a8;
   --primary: #ffc65c;
   --primary-text: #ffc65c;
   --primary-foreground: #21142e;
