@@ -100,6 +100,7 @@ pub fn tie_longest_loop() {
 fn go_on_from(changed: Chain) {
   change_to(Song { ..@song, chain: changed })
   @playhead = Playhead(changed)
+  if not @is_playing { @is_cued = true }
 }
 
 pub fn toggle_watched(instrument: Instrument, person: Person) {

@@ -41,3 +41,11 @@ test "Rewind while playing sounds the first beat again, and gives it its full ti
   wait(700ms)
   expect heard() == first_beat + second_beat + first_beat
 }
+
+test "a chain that's changed during a pause is heard from its first beat" {
+  tab = open_tab("/")
+  tab.click("One beat")
+  tab.click("String from person 1")
+  tab.click("Play")
+  expect heard() == second_beat + second_beat
+}
