@@ -53,7 +53,6 @@ pub proof fn repeats_for_ever(chain: Chain, cycle: Cycle, beat: Int) {
   claim later(chain, beat + cycle.length) == later(chain, beat)
   claim every gap in 1..cycle.length { later(chain, beat + gap) != later(chain, beat) }
 
-  stays_alike(chain, cycle.lead_in, cycle.length, beat)
   prove every gap in 1..cycle.length { later(chain, beat + gap) != later(chain, beat) } by {
     never_sooner(chain, cycle, beat, gap)
   }

@@ -55,7 +55,6 @@ fn best_chain_of(size: Headcount, rhythm: Rhythm, ending: Ending) -> Chain? {
   squeezing = opening_hands(size, rhythm)
   var best: Chain? = none
   for strings in 0..group_count(size) {
-    invariant if best is some(chain) { chain.size == size and plays(chain, rhythm, ending) }
     invariant if best is none {
       every other: Chain {
         if other.size == size and other.squeezing == squeezing and other.tied.bits < strings {

@@ -24,8 +24,6 @@ proof fn opening_is_forced(chain: Chain, rhythm: [Bool], hands: Group) {
   prove every person in 0..chain.size { chain.squeezing.has(person) == hands.has(person) } by {
     squeeze_travels(chain, person, chain.size - 1 - person)
   }
-
-  same_members_are_equal(chain.squeezing, hands, chain.size)
 }
 
 proof fn same_members_are_equal(one: Group, other: Group, size: Headcount) {
