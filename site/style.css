@@ -3,8 +3,7 @@
 @palette { color: #ffc65c }
 
 /* It is always evening here, whatever the device prefers. */
-:root, .page {
-  color-scheme: dark;
+.dark {
   --background: #130f26;
   --foreground: #f5f0ff;
   --card: #1e1838;
@@ -15,7 +14,6 @@
   --muted-foreground: #bab0da;
   --border: #382f5c;
   --input: #958ac0;
-  --sidebar: #1e1838;
   --selected: #372d5e;
   --destructive: #ffa8a8;
   --primary: #ffc65c;

@@ -14,7 +14,7 @@ import ./views/transport { Transport }
 with Speaker = WebSpeaker {}
 
 view Page() {
-  <div class="page dark" on.keydown={keys.press(event)}>
+  <div class="page" on.keydown={keys.press(event)}>
     <header>
       <hgroup>
         <h1>"Pass the Squeeze Along"</h1>

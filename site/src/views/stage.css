@@ -2,11 +2,8 @@
   display: grid;
   grid-template: 15.5rem auto / var(--gutter) minmax(0, 1fr);
   padding: 0.75rem var(--edge) 0;
-  /* These are three layers of stars, two hills and the sky. */
+  /* These are two hills and the sky. */
   background:
-    radial-gradient(circle at 30% 20%, #fff9 0.5px, transparent 1.5px) 0 0 / 173px 130px repeat-x,
-    radial-gradient(circle at 70% 55%, #fff6 0.5px, transparent 1.5px) 0 0 / 251px 130px repeat-x,
-    radial-gradient(circle at 90% 35%, #fff8 0.5px, transparent 1.5px) 0 0 / 397px 130px repeat-x,
     radial-gradient(75% 62% at 22% 120%, #3b2a5c 99%, transparent),
     radial-gradient(55% 42% at 85% 95%, #49316a 99%, transparent),
     linear-gradient(#1b1846, #3d2a6b 45%, #94497a 78%);
@@ -47,7 +44,15 @@
   background: #b98a5a;
 }
 
-.rigging { position: relative; flex: 1; }
+.rigging {
+  position: relative;
+  flex: 1;
+  /* Three rows of stars, each with its own spacing, look scattered. */
+  background:
+    radial-gradient(circle at 30% 20%, #fff9 0.5px, transparent 1.5px) 0 0 / 173px 130px repeat-x,
+    radial-gradient(circle at 70% 55%, #fff6 0.5px, transparent 1.5px) 0 0 / 251px 130px repeat-x,
+    radial-gradient(circle at 90% 35%, #fff8 0.5px, transparent 1.5px) 0 0 / 397px 130px repeat-x;
+}
 .rigging svg { position: absolute; inset: 0; width: 100%; height: 100%; overflow: visible; }
 .string { fill: none; stroke: #b9aede; stroke-width: 1.5; vector-effect: non-scaling-stroke; }
 .string.tugging { stroke: var(--squeeze); stroke-width: 3.5; }
