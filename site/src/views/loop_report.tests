@@ -35,6 +35,12 @@ test "a lead-in is told apart from the loop, and so is running out of squeezes" 
   // The hands go x..xx.. .x..xx. ..x..xx, and then x..x..x starts a loop of three.
   expect text_of(tab, ".length") == "3 beats" and text_of(tab, ".progress") == "Lead-in 1 of 3"
   expect tab.has_text(css(".verdict"), "a lead-in of 3 beats")
+  for progress in ["Lead-in 2 of 3", "Lead-in 3 of 3", "On beat 1", "On beat 2"] {
+    tab.click("One beat")
+    expect text_of(tab, ".progress") == progress
+  }
+
+  tab.click("Rewind")
   tab.click("String from person 3")
   expect text_of(tab, ".length") == "1 beat"
   expect tab.has_text(css(".verdict"), "run out after 7 beats")
@@ -58,4 +64,5 @@ test "the wheel's thread visits the patterns in the order that they're played" {
   expect tab.attribute(css(".thread"), "points") == "67.9,-67.9 -67.9,67.9 -67.9,-67.9 67.9,-67.9"
   tab.click("One beat")
   expect tab.attribute(css(".needle"), "points") == "-67.9,67.9 -67.9,-67.9"
+  expect tab.count(css(".bead[cx^='-67.8'][cy^='67.8']")) == 1
 }

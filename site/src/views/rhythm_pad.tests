@@ -116,3 +116,12 @@ test "on a phone, building a chain brings the stage into view" {
   tab.click("Build the shortest chain")
   expect -1.0 <= tab.bounding_box(css(".stage")).y < 400.0
 }
+
+test "building again keeps a tempo that the player has chosen since" {
+  tab = open_tab("/")
+  tap_out(tab, "x.xx")
+  tab.click("Build the shortest chain")
+  tab.type("Tempo", "100")
+  tab.click("Build the shortest chain")
+  expect tab.value("Tempo") == "100"
+}

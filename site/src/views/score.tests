@@ -29,3 +29,14 @@ test "the score turns its page, and keeps its place in the loop" {
   expect text_of(tab, "[data-beat='36'] text") == "Loop 6"
   expect tab.attribute(css(".cursor"), "x") == "3.125%"
 }
+
+test "a later page of the score allows for a lead-in" {
+  tab = open_tab("/")
+
+  // After three beats, every third person is squeezing, and person 5 is on beats 5, 8, 11 and so
+  // on.
+  tab.click("String from person 7")
+  for _ in 0..32 { tab.click("One beat") }
+  expect marks(tab, ".low_bell", 33) == "..x..x.." and marks(tab, ".barline", 33) == ".x..x..x"
+  expect marks(tab, ".shaker", 33) == "xx.xx.xx"
+}

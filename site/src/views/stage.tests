@@ -54,3 +54,8 @@ test "the row has from 1 to 16 people" {
   expect hands(tab) == "x" and tied(tab) == "" and tab.is_disabled("Remove the last person")
   expect tab.is_visible("1 person")
 }
+
+test "those who glow are the ones who screw up their faces" {
+  tab = open_tab("/")
+  expect tab.count(css(".figure.squeezing")) == 3 and tab.count(css(".squeezing ~ .glow")) == 3
+}
