@@ -23,10 +23,21 @@ pub spec fn plays(chain: Chain, rhythm: [Bool], ending: Ending) -> Bool {
   }) and (ending == :wander or later(chain, rhythm.size) == chain)
 }
 
+// Between chains of one size, a tied last person comes first, and then having fewer strings.
+spec fn is_tied_as_well(chain: Chain, other: Chain) -> Bool {
+  keeps_going = chain.tied.has(chain.size - 1)
+  if keeps_going != other.tied.has(other.size - 1) { return keeps_going }
+  chain.tied.bits.count_ones() <= other.tied.bits.count_ones()
+}
+
 pub fn shortest_chain(rhythm: Rhythm, ending: Ending) -> Chain {
   claim plays(result, rhythm, ending)
   claim every other: Chain {
     if plays(other, rhythm, ending) { other.size >= result.size }
+  }
+
+  claim every other: Chain {
+    if other.size == result.size and plays(other, rhythm, ending) { is_tied_as_well(result, other) }
   }
 
   claim terminates
@@ -46,20 +57,18 @@ pub fn shortest_chain(rhythm: Rhythm, ending: Ending) -> Chain {
 fn best_chain_of(size: Headcount, rhythm: Rhythm, ending: Ending) -> Chain? {
   proved require size <= rhythm.size
   claim if result is some(chain) { chain.size == size and plays(chain, rhythm, ending) }
-  claim if result is none {
-    every other: Chain {
-      if other.size == size { not plays(other, rhythm, ending) }
+  claim every other: Chain {
+    if other.size == size and plays(other, rhythm, ending) {
+      result is some(chain) and is_tied_as_well(chain, other)
     }
   }
 
   squeezing = opening_hands(size, rhythm)
   var best: Chain? = none
   for strings in 0..group_count(size) {
-    invariant if best is none {
-      every other: Chain {
-        if other.size == size and other.squeezing == squeezing and other.tied.bits < strings {
-          not plays(other, rhythm, ending)
-        }
+    invariant every other: Chain {
+      if other.size == size and other.squeezing == squeezing and other.tied.bits < strings {
+        if plays(other, rhythm, ending) { best is some(chain) and is_tied_as_well(chain, other) }
       }
     }
 

@@ -47,6 +47,14 @@ test "of two chains that are equally short, the one that keeps going is chosen" 
   expect shortest_chain(marks(".x."), :wander) == chain_of("x.", ".x")
 }
 
+test "a tied last person is worth more strings, and after that the fewest are chosen" {
+  // Three people could also play this with no strings.
+  expect shortest_chain(marks("xxx.."), :wander) == chain_of("xxx", ".xx")
+
+  // They could play this with any strings at all, so long as the last person has one.
+  expect shortest_chain(marks("x..x"), :wander) == chain_of("..x", "..x")
+}
+
 test "a wandering chain is as short as Berlekamp-Massey's" (rhythm: Rhythm) {
   chain = shortest_chain(rhythm, :wander)
   expect last_hand(chain, rhythm.size) == sketch_of(rhythm)
