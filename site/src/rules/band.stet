@@ -1,6 +1,6 @@
 // The bells and drums, which turn the hands that they watch into notes.
 import ./chain { Chain }
-import ./group { Group, Person }
+import ./group { Group, Person, max_people }
 
 pub table Instrument | label: Str  | note_count: Int {
   chime              | "Chime"     | 10
@@ -35,7 +35,28 @@ pub fn Part.number_of(self, person: Person) -> Int {
   @watched.members().count(other => other <= person)
 }
 
+// When a part should sound. Pegs that are past the end of the row don't count.
+pub spec fn is_called_for(part: Part, chain: Chain) -> Bool {
+  (watched, hands) = (part.watched, chain.squeezing)
+  lit_pegs = (watched.bits & hands.bits).count_ones()
+  if part.is_muted or lit_pegs == 0 { return false }
+  match part.trigger {
+    :anyone => true
+    :just_one => lit_pegs == 1
+    :odd => lit_pegs % 2 == 1
+    :everyone => every person in 0..max_people {
+      if person < chain.size and watched.has(person) { hands.has(person) }
+    }
+    :last => any person in 0..chain.size {
+      watched.has(person)
+        and hands.has(person)
+        and every behind in person + 1..chain.size { not watched.has(behind) }
+    }
+  }
+}
+
 fn Part.sounds(self, chain: Chain) -> Bool {
+  claim result == is_called_for(self, chain)
   claim if result {
     not @is_muted and not @watched.shared_with(chain.squeezing).is_empty()
   }
@@ -52,10 +73,26 @@ fn Part.sounds(self, chain: Chain) -> Bool {
   }
 }
 
+pub spec fn times_struck(notes: [Note], instrument: Instrument) -> Int {
+  notes.count(note => note.instrument == instrument)
+}
+
 // What the band plays on one beat. It depends on the hands alone, so the music repeats with them.
 pub fn notes_for(band: Band, chain: Chain) -> List<Note> {
+  claim every instrument: Instrument {
+    times_struck(result, instrument)
+      == if is_called_for(band[Int(instrument)], chain) { 1 } else { 0 }
+  }
+
+  claim every note in result { 0 <= note.degree < note.instrument.note_count }
+
   var notes = List<Note>()
-  for instrument in Instrument.all {
+  for at, instrument in Instrument.all {
+    invariant every other: Instrument {
+      times_struck(notes, other)
+        == if Int(other) < at and is_called_for(band[Int(other)], chain) { 1 } else { 0 }
+    }
+
     part = band[Int(instrument)]
     if not part.sounds(chain) { continue }
     total =

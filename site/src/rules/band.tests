@@ -1,3 +1,4 @@
+import ./group { Headcount }
 import ./sketches { chain_of, group_of, sketch_of }
 
 fn degrees(instrument: Instrument, part: Part, hands: Str) -> List<Int> {
@@ -37,4 +38,21 @@ test "an instrument that's muted, or watches nobody, is silent" (trigger: Trigge
 test "an instrument doesn't wait for someone who has left the row" {
   part = Part { watched: group_of(".xx"), trigger: each(:everyone, :last) }
   expect degrees(:shaker, part, ".x") == [0]
+}
+
+test "each bell's note matches a walk along its pegs" (size: Headcount, hands: Group, band: Band) {
+  for note in notes_for(band, Chain(size, hands, Group {})) {
+    var number = 0, total = 0
+    for person in 0..size {
+      if not band[Int(note.instrument)].watched.has(person) { continue }
+      number += 1
+      if hands.has(person) { total += number }
+    }
+
+    expect note.degree == match note.instrument {
+      :chime | :handbell => (total - 1) % 10
+      :low_bell => (total - 1) % 5
+      :woodblock | :shaker | :bass_drum => 0
+    }
+  }
 }

@@ -11,8 +11,15 @@ pub type Person = Int where 0 <= it < max_people
 pub data Group { bits: u16 = 0 }
 
 pub fn Group.of(people: [Person]) -> Group {
+  claim every person in 0..max_people { result.has(person) == people.has(person) }
+
   var bits: u16 = 0
-  for person in people { bits |= u16(1) << person }
+  for at, person in people {
+    invariant every other in 0..max_people { Group { bits }.has(other) == people[..at].has(other) }
+
+    bits |= u16(1) << person
+  }
+
   Group { bits }
 }
 
@@ -24,8 +31,17 @@ pub fn Group.is_empty(self) -> Bool { @bits == 0 }
 
 // Lists the members from the front of the row to the back.
 pub fn Group.members(self) -> List<Person> {
+  claim every person in 0..max_people { result.has(person) == @has(person) }
+  claim every second in 0..result.size {
+    every first in 0..second { result[first] < result[second] }
+  }
+
   var members = List<Person>()
   for person in 0..max_people {
+    invariant every other in 0..max_people {
+      members.has(other) == (other < person and @has(other))
+    }
+
     if @has(person) { members.push(person) }
   }
 
