@@ -1,7 +1,7 @@
 // The rhythm that the player is entering, and the chain that would play it.
-import ./rules/arranging { band_led_by_last }
+import ./rules/arranging { Arrangement, arrange }
 import ./rules/chain { Chain }
-import ./rules/rhythm { Ending, Rhythm, max_steps, shortest_chain }
+import ./rules/rhythm { Ending, Rhythm, max_steps }
 import ./rules/song { Song }
 import ./rules/taps { Taps, Transcript }
 import ./sound/speaker { Speaker }
@@ -14,7 +14,7 @@ pub var ending = Ending.wander
 var taps = Taps()
 var built: Built? = none
 
-pub live found = Rhythm.of(@draft.steps).map(rhythm => shortest_chain(rhythm, @ending))
+pub live found = Rhythm.of(@draft.steps).map(rhythm => arrange(rhythm, @ending))
 
 // The rhythm that the chain on the stage was built from. It's empty once that chain is changed.
 pub live staged_steps: List<Bool> = if @built is some(built) and built.chain == studio.start {
@@ -69,9 +69,9 @@ pub fn enter_example() {
 pub fn set_ending(choice: Ending) { @ending = choice }
 
 pub fn build() {
-  chain = @found else return
+  Arrangement { chain, band } = @found else return
   tempo = @draft.tempo else studio.song.tempo
-  studio.open(Song { ..studio.song, chain, band: band_led_by_last(chain.size), tempo })
+  studio.open(Song { ..studio.song, chain, band, tempo })
   @built = Built { chain, steps: @draft.steps }
 
   // If the player now changes the tempo, building again shouldn't change it back.

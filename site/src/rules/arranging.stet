@@ -1,17 +1,41 @@
 // Makes up parts for the band, and whole songs.
 import random
-import ./band { Band, Part, Trigger }
-import ./chain { Chain }
-import ./group { Group, Headcount, Person }
+import ./band { Band, Instrument, Part, Trigger, is_called_for, notes_for, times_struck }
+import ./chain { Chain, later }
+import ./group { Group, Headcount, Person, max_people }
+import ./rhythm { Ending, Rhythm, plays, shortest_chain }
 import ./song { Scale, Song }
 
 pub fn watching(trigger: Trigger, people: [Person]) -> Part {
   Part { watched: Group.of(people), trigger }
 }
 
+pub data Arrangement { chain: Chain, band: Band }
+
+// The shortest chain for a rhythm, and a band that makes it heard.
+pub fn arrange(rhythm: Rhythm, ending: Ending) -> Arrangement {
+  claim result.chain == shortest_chain(rhythm, ending)
+  claim every beat in 0..rhythm.size {
+    sounds_step(result.band, later(result.chain, beat), rhythm[beat])
+  }
+
+  chain = shortest_chain(rhythm, ending)
+  Arrangement { chain, band: band_led_by_last(chain.size) }
+}
+
+// The woodblock sounds a hit, and nothing at all sounds in a rest.
+spec fn sounds_step(band: Band, hands: Chain, is_hit: Bool) -> Bool {
+  notes = notes_for(band, hands)
+  if is_hit { times_struck(notes, :woodblock) == 1 } else { notes.is_empty() }
+}
+
 // Every instrument waits for the last person, so the band plays that person's rhythm and no other.
 // The woodblock plays all of it.
-pub fn band_led_by_last(size: Headcount) -> Band {
+fn band_led_by_last(size: Headcount) -> Band {
+  claim every hands: Chain {
+    if hands.size == size { sounds_step(result, hands, hands.squeezing.has(size - 1)) }
+  }
+
   [
     following(size, :everyone, [0, 1, 3]),
     following(size, :last, [0, 1, 2, 3]),
@@ -23,6 +47,18 @@ pub fn band_led_by_last(size: Headcount) -> Band {
 }
 
 fn following(size: Headcount, trigger: Trigger, places_from_end: [Int]) -> Part {
+  claim result.trigger == trigger and not result.is_muted
+  claim every person in 0..max_people {
+    result.watched.has(person) == places_from_end.has(size - 1 - person)
+  }
+
+  // These are the parts that have to wait for the last person.
+  claim if (trigger is :everyone | :last and places_from_end.has(0)) or places_from_end == [0] {
+    every hands: Chain {
+      if hands.size == size and is_called_for(result, hands) { hands.squeezing.has(size - 1) }
+    }
+  }
+
   watching(trigger, places_from_end.filter_map(back => Person.of(size - 1 - back)))
 }
 

@@ -32,6 +32,8 @@ pub data Note { instrument: Instrument, degree: Int }
 
 // The watched hands are numbered from 1 down the row, and a bell adds up those that are squeezing.
 pub fn Part.number_of(self, person: Person) -> Int {
+  claim 0 <= result <= max_people
+
   @watched.members().count(other => other <= person)
 }
 
@@ -84,7 +86,11 @@ pub fn notes_for(band: Band, chain: Chain) -> List<Note> {
       == if is_called_for(band[Int(instrument)], chain) { 1 } else { 0 }
   }
 
+  claim result.is_empty()
+    == every instrument: Instrument { not is_called_for(band[Int(instrument)], chain) }
   claim every note in result { 0 <= note.degree < note.instrument.note_count }
+  claim terminates
+  claim never panics
 
   var notes = List<Note>()
   for at, instrument in Instrument.all {

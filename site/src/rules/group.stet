@@ -31,6 +31,7 @@ pub fn Group.is_empty(self) -> Bool { @bits == 0 }
 
 // Lists the members from the front of the row to the back.
 pub fn Group.members(self) -> List<Person> {
+  claim result.size <= max_people
   claim every person in 0..max_people { result.has(person) == @has(person) }
   claim every second in 0..result.size {
     every first in 0..second { result[first] < result[second] }

@@ -22,8 +22,8 @@ pub view RhythmPad() {
       "Make them repeat it"
     </label>
     <p class="finding" role="status">
-      if tapping.found is some(chain) {
-        {describe(chain)}
+      if tapping.found is some(found) {
+        {describe(found.chain)}
       } else {
         "Tap at your own pace, press the steps, or try "
         <button class="link" on.click={tapping.enter_example()}>"Shave and a Haircut"</button>
