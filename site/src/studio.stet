@@ -3,17 +3,16 @@ import extra/undo
 import ./keeping
 import ./rules/band { Instrument, Part, Trigger, notes_for }
 import ./rules/chain { Chain }
-import ./rules/cycle { find_cycle, with_longest_loop }
+import ./rules/cycle { with_longest_loop }
 import ./rules/group { Headcount, Person, group_count }
-import ./rules/playhead { Playhead }
+import ./rules/performance { Performance }
 import ./rules/song { Scale, Song, Tempo }
 import ./sound/speaker { Speaker }
 
 // Each beat is sounded this long after it's due, so a timer that's a little late can't be heard.
 const sound_delay = 60ms
 
-pub var song = keeping.opening_song()
-pub var playhead = Playhead(@song.chain)
+var performance = Performance(keeping.opening_song())
 pub var is_playing = false
 pub var history = undo.History<Song>.new()
 
@@ -24,8 +23,10 @@ var rewind_count = 0
 // Whether the latest change was to the tempo.
 var is_sliding = false
 
+pub live song = @performance.song
+pub live playhead = @performance.playhead
+pub live cycle = @performance.cycle
 pub live start = @song.chain
-pub live cycle = find_cycle(@start)
 pub live chain = @playhead.now
 pub live notes = notes_for(@song.band, @chain)
 
@@ -38,7 +39,7 @@ task keep_time {
     // A page that was held up carries on from where it was, and doesn't rush to catch up.
     now = Clock.monotonic()
     if now - due > sound_delay { due = now }
-    if not @is_cued { @playhead.advance() }
+    if not @is_cued { @performance.advance() }
     sound_beat(sound_delay - (now - due))
     due += 1m / @song.tempo
     await sleep(due - Clock.monotonic())
@@ -66,12 +67,12 @@ pub fn toggle_playing() {
 pub fn step() {
   pause()
   Speaker.wake()
-  @playhead.advance()
+  @performance.advance()
   sound_beat(0s)
 }
 
 pub fn rewind() {
-  @playhead = Playhead(@song.chain)
+  @performance.rewind()
   @is_cued = true
   @rewind_count += 1
 }
@@ -99,7 +100,7 @@ pub fn tie_longest_loop() {
 // jumps to another place.
 fn go_on_from(changed: Chain) {
   change_to(Song { ..@song, chain: changed })
-  @playhead = Playhead(changed)
+  @performance.rewind()
   if not @is_playing { @is_cued = true }
 }
 
@@ -127,30 +128,34 @@ pub fn set_scale(scale: Scale) { change_to(Song { ..@song, scale }) }
 pub fn set_tempo(tempo: Tempo) {
   if tempo == @song.tempo { return }
   if not @is_sliding { @history.record(@song) }
-  @song.tempo = tempo
+  @performance.set_song(Song { ..@song, tempo })
   @is_sliding = true
   keeping.save(@song)
 }
 
 fn change_to(changed: Song) {
   if changed != @song { @history.record(@song) }
-  @song = changed
+  @performance.set_song(changed)
   @is_sliding = false
   keeping.save(@song)
 }
 
 pub fn undo_change() {
-  @history.undo(edit @song)
-  follow_history()
+  var earlier = copy @song
+  @history.undo(edit earlier)
+  follow_history(earlier)
 }
 
 pub fn redo_change() {
-  @history.redo(edit @song)
-  follow_history()
+  var later = copy @song
+  @history.redo(edit later)
+  follow_history(later)
 }
 
-fn follow_history() {
+fn follow_history(restored: Song) {
+  is_another_chain = restored.chain != @song.chain
+  @performance.set_song(restored)
   @is_sliding = false
   keeping.save(@song)
-  if @song.chain != @playhead.start { rewind() }
+  if is_another_chain { rewind() }
 }

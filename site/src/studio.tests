@@ -49,3 +49,13 @@ test "a chain that's changed during a pause is heard from its first beat" {
   tab.click("Play")
   expect heard() == second_beat + second_beat
 }
+
+test "a chain that Undo brings back is heard from its first beat" {
+  tab = open_tab("/")
+  tab.click(each("Person 2 squeezes", "Add a person", "String from person 1"))
+  tab.click("One beat")
+  earlier = heard()
+  tab.click("Undo")
+  tab.click("Play")
+  expect heard() == earlier + first_beat
+}

@@ -66,3 +66,31 @@ test "the wheel's thread visits the patterns in the order that they're played" {
   expect tab.attribute(css(".needle"), "points") == "-67.9,67.9 -67.9,-67.9"
   expect tab.count(css(".bead[cx^='-67.8'][cy^='67.8']")) == 1
 }
+
+test "Undo and Redo of any change to the chain keep the stage and the report together" {
+  tab = open_tab("/")
+
+  // This leaves a ring of six, which repeats sooner because its two squeezes are evenly spaced.
+  for button in [
+    "Remove the last person",
+    "String from person 3",
+    "String from person 6",
+    "Person 5 squeezes",
+  ] {
+    tab.click(button)
+  }
+
+  (change, changed_hands, changed_length) = each(
+    ("Person 2 squeezes", "xx.x..", "6 beats"),
+    ("Add a person", "x..x...", "3 beats"),
+    ("String from person 6", "x..x..", "1 beat"),
+  )
+  tab.click(change)
+  tab.click("One beat")
+  tab.click("Undo")
+  expect hands(tab) == "x..x.." and text_of(tab, ".length") == "3 beats"
+  expect text_of(tab, ".progress") == "On beat 1"
+  tab.click("One beat")
+  tab.click("Redo")
+  expect hands(tab) == changed_hands and text_of(tab, ".length") == changed_length
+}
