@@ -35,11 +35,33 @@ test "looking at a friend's link leaves one's own song alone" {
   expect tied(own) == "1 3 7"
 }
 
+test "a key or a button that changes nothing in a friend's song doesn't replace one's own" {
+  own = open_tab("/")
+  own.click("String from person 1")
+
+  // There's just one way to tie two people for the longest loop, and this is it.
+  friends = open_tab(link.replace("=3.1.6.", "=2.1.3."))
+  for key in ["ctrl+z", "ctrl+shift+z", "b", "r", "p", "p"] { friends.press(key) }
+  own.reload()
+  expect tied(own) == "1 3 7"
+  friends.click("Tie the longest loop")
+  own.reload()
+  expect tied(own) == "1 3 7" and tied(friends) == "1 2"
+}
+
 test "two tabs keep their own songs, and the latest change is the one that's saved" {
   (first, second) = (open_tab("/"), open_tab("/"))
   second.click("String from person 2")
   first.click("String from person 1")
   expect tied(second) == "2 3 7" and tied(open_tab("/")) == "1 3 7"
+}
+
+test "choosing the tune that's already open doesn't replace another tab's change" {
+  (first, second) = (open_tab("/"), open_tab("/"))
+  second.click("String from person 2")
+  first.click("Tunes")
+  first.click("Lantern Walk")
+  expect tied(open_tab("/")) == "2 3 7"
 }
 
 test "a damaged link is reported, and a damaged save is passed over" {

@@ -134,7 +134,8 @@ pub fn set_tempo(tempo: Tempo) {
 }
 
 fn change_to(changed: Song) {
-  if changed != @song { @history.record(@song) }
+  if changed == @song { return }
+  @history.record(@song)
   @performance.set_song(changed)
   @is_sliding = false
   keeping.save(@song)
@@ -142,14 +143,12 @@ fn change_to(changed: Song) {
 
 pub fn undo_change() {
   var earlier = copy @song
-  @history.undo(edit earlier)
-  follow_history(earlier)
+  if @history.undo(edit earlier) { follow_history(earlier) }
 }
 
 pub fn redo_change() {
   var later = copy @song
-  @history.redo(edit later)
-  follow_history(later)
+  if @history.redo(edit later) { follow_history(later) }
 }
 
 fn follow_history(restored: Song) {
