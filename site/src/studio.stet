@@ -5,12 +5,10 @@ import ./rules/band { Instrument, Part, Trigger, notes_for }
 import ./rules/chain { Chain }
 import ./rules/cycle { with_longest_loop }
 import ./rules/group { Headcount, Person, group_count }
+import ./rules/metronome { Metronome }
 import ./rules/performance { Performance }
 import ./rules/song { Scale, Song, Tempo }
 import ./sound/speaker { Speaker }
-
-// Each beat is sounded this long after it's due, so a timer that's a little late can't be heard.
-const sound_delay = 60ms
 
 var performance = Performance(keeping.opening_song())
 pub var is_playing = false
@@ -34,15 +32,13 @@ task keep_time {
   run while @is_playing
   restart on @rewind_count
 
-  var due = Clock.monotonic()
+  started = Clock.monotonic()
+  var metronome = Metronome()
   loop {
-    // A page that was held up carries on from where it was, and doesn't rush to catch up.
-    now = Clock.monotonic()
-    if now - due > sound_delay { due = now }
+    delay = metronome.tick(Clock.monotonic() - started, 1m / @song.tempo)
     if not @is_cued { @performance.advance() }
-    sound_beat(sound_delay - (now - due))
-    due += 1m / @song.tempo
-    await sleep(due - Clock.monotonic())
+    sound_beat(delay)
+    await sleep(started + metronome.due - Clock.monotonic())
   }
 }
 
