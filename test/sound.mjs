@@ -1,0 +1,125 @@
+#!/usr/bin/env node
+// Listens to the built page through Chromium's Web Audio, which the Stet tests' fake speaker skips.
+import assert from "node:assert/strict";
+import { after, test } from "node:test";
+import { startBrowser } from "./support/chromium.mjs";
+import { meter, recorder } from "./support/listeners.mjs";
+
+const browser = await startBrowser(process.env.SITE);
+after(() => browser.stop());
+
+async function open(t, address, listener = recorder) {
+  const tab = await browser.open(address, listener);
+  t.after(() => tab.close());
+  return tab;
+}
+
+const instruments = ["chime", "handbell", "low bell", "woodblock", "shaker", "bass drum"];
+
+// One squeeze goes round a ring of ten. The players watch everyone, so a bell climbs its scale.
+function ring(players, tempo) {
+  const parts = instruments.map((it) => (players.includes(it) ? "1023.0.0" : "0.0.0"));
+  return `/?song=10.1.512.0.${tempo}-${parts.join("-")}`;
+}
+
+// Lets the page play for a while, and returns what each ear heard.
+async function record(tab, ms) {
+  await tab.run(`tape.wait(${ms})`);
+  const { rate, ears } = await tab.run("tape.render()");
+  const decode = (text) => new Float32Array(new Uint8Array(Buffer.from(text, "base64")).buffer);
+  return { rate, ears: ears.map(decode) };
+}
+
+const peak = (samples) => samples.reduce((most, sample) => Math.max(most, Math.abs(sample)), 0);
+
+// The amplitude of one frequency in a sound.
+function strength(samples, rate, hertz) {
+  let sines = 0, cosines = 0;
+  samples.forEach((sample, at) => {
+    sines += sample * Math.sin((2 * Math.PI * hertz * at) / rate);
+    cosines += sample * Math.cos((2 * Math.PI * hertz * at) / rate);
+  });
+  return (2 * Math.hypot(sines, cosines)) / samples.length;
+}
+
+for (const button of ["Play", "One beat", "Tap"]) {
+  test(`${button} makes a sound at the real output`, async (t) => {
+    const tab = await open(t, "/", meter);
+    assert.equal(await tab.run("hearsSoundWithin(0.1)"), false);
+
+    // A busy machine may not look at the meter until a short sound is over, so it has several goes.
+    let isHeard = false;
+    for (let go = 0; go < 5 && !isHeard; go++) {
+      await tab.click(button);
+      isHeard = await tab.run(`hearsSoundWithin(${button === "Play" ? 15 : 3})`);
+    }
+    assert.ok(isHeard);
+  });
+}
+
+// C, D, E, G and A, from a table of concert pitch.
+const octaves = {
+  3: [130.81, 146.83, 164.81, 196.0, 220.0],
+  4: [261.63, 293.66, 329.63, 392.0, 440.0],
+  5: [523.25, 587.33, 659.26, 783.99, 880.0],
+  6: [1046.5, 1174.66, 1318.51, 1567.98, 1760.0],
+};
+const pitches = {
+  chime: [...octaves[5], ...octaves[6]],
+  handbell: [...octaves[4], ...octaves[5]],
+  "low bell": octaves[3],
+};
+
+for (const [bell, notes] of Object.entries(pitches)) {
+  test(`each note of the ${bell} is within a tenth of a semitone`, async (t) => {
+    const tab = await open(t, ring([bell], 60));
+    await tab.click("Play");
+    const { rate, ears } = await record(tab, 9500);
+    notes.forEach((hertz, second) => {
+      const note = ears[1].subarray(second * rate, (second + 1) * rate);
+
+      // A note that was further out would be nearer to one of these, a fifth of a semitone away.
+      const [flat, sharp] = [0.9885, 1.0116].map((by) => strength(note, rate, hertz * by));
+      assert.ok(strength(note, rate, hertz) > Math.max(flat, sharp, 0.01), `${hertz} Hz`);
+    });
+  });
+}
+
+for (const instrument of instruments) {
+  test(`the ${instrument} reaches both ears, and not before its time`, async (t) => {
+    const tab = await open(t, ring([instrument], 60));
+    await tab.click("Play");
+    const { rate, ears } = await record(tab, 500);
+    for (const ear of ears) {
+      assert.equal(peak(ear.subarray(0, 0.059 * rate)), 0);
+      const level = peak(ear.subarray(0, 0.1 * rate));
+      assert.ok(level > 0.02, `its level is ${level}`);
+    }
+  });
+}
+
+test("the whole band, on every beat at the fastest tempo, doesn't clip", async (t) => {
+  const tab = await open(t, ring(instruments, 600));
+  await tab.click("Play");
+  for (const ear of (await record(tab, 5000)).ears) {
+    assert.ok(peak(ear) > 0.3 && peak(ear) < 1, `its level is ${peak(ear)}`);
+  }
+});
+
+test("a built rhythm is struck at the time of each hit, and at no other", async (t) => {
+  const tab = await open(t, ring([], 240));
+  for (const step of [1, 3, 4, 8, 9]) await tab.click(`Step ${step}`);
+  await tab.click("Build the shortest chain");
+  await tab.run("tape.wait(2100)");
+  assert.deepEqual([...new Set(await tab.run("tape.strikesMs"))], [60, 560, 810, 1810, 2060]);
+});
+
+test("a late timer isn't heard, and a page that was held up doesn't rush", async (t) => {
+  const tab = await open(t, ring(["woodblock"], 120));
+  await tab.click("Play");
+  await tab.run("tape.wait(400)");
+  await tab.run("tape.holdUp(140), tape.wait(560)");
+  await tab.run("tape.holdUp(5000), tape.wait(1200)");
+  assert.deepEqual(await tab.run("tape.strikesMs"), [60, 560, 1060, 6160, 6660, 7160]);
+  assert.equal(await tab.run("document.querySelector('.progress').textContent"), "On beat 6");
+});
