@@ -123,3 +123,22 @@ test("a late timer isn't heard, and a page that was held up doesn't rush", async
   assert.deepEqual(await tab.run("tape.strikesMs"), [60, 560, 1060, 6160, 6660, 7160]);
   assert.equal(await tab.run("document.querySelector('.progress').textContent"), "On beat 6");
 });
+
+test("a rhythm that's built after the sound was suspended keeps its first step", async (t) => {
+  const tab = await open(t, ring([], 240));
+  await tab.click("One beat");
+  await tab.run("tape.suspend(25), tape.wait(1000)");
+  for (const step of [1, 3, 4]) await tab.click(`Step ${step}`);
+  await tab.click("Build the shortest chain");
+  await tab.run("tape.wait(900)");
+  assert.deepEqual([...new Set(await tab.run("tape.strikesMs"))], [1060, 1560, 1810]);
+});
+
+test("the notes of a long suspension don't all come out when it ends", async (t) => {
+  const tab = await open(t, ring(["woodblock"], 120));
+  await tab.click("One beat");
+  await tab.run("tape.suspend(3400), tape.wait(1000)");
+  await tab.click("Play");
+  await tab.run("tape.wait(4100)");
+  assert.deepEqual(await tab.run("tape.strikesMs"), [0, 4560, 5060]);
+});

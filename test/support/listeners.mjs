@@ -44,7 +44,11 @@ export function recorder() {
       context = this;
     }
     get currentTime() { return nowMs / 1000; }
-    get state() { return "running"; }
+    get state() { return tape.isSuspended ? "suspended" : "running"; }
+    async resume() {
+      await new Promise((resolve) => setTimeout(resolve, tape.resumeMs));
+      tape.isSuspended = false;
+    }
   };
 
   const { start } = AudioBufferSourceNode.prototype;
@@ -56,6 +60,10 @@ export function recorder() {
   window.tape = {
     seconds: 11,
     strikesMs: [],
+    isSuspended: false,
+
+    // Stops the sound, as a phone does for a call. It comes back this long after it's asked to.
+    suspend(resumeMs) { Object.assign(tape, { isSuspended: true, resumeMs }); },
 
     async wait(ms) {
       const endMs = nowMs + ms;

@@ -3,6 +3,8 @@ import browser
 import ../rules/band { Instrument }
 import ./timbre
 
+const most_lateness = 100ms
+
 pub port Speaker {
   // Gets ready to play. A browser only allows that after a click or a key press.
   wake()
@@ -19,7 +21,11 @@ pub WebSpeaker is Speaker {
   fn wake(self) { switch_on() }
 
   fn strike(self, instrument: Instrument, semitones: Int, delay: Duration) {
-    schedule(instrument, semitones, delay)
+    if is_suspended() {
+      schedule_once_resumed(instrument, semitones, delay)
+    } else {
+      schedule(instrument, semitones, delay)
+    }
   }
 }
 
@@ -35,11 +41,29 @@ action resume(context: AudioContext) {
   await context.resume() catch _ {}
 }
 
+// A context that has yet to start doesn't count, since it's just about to.
+fn is_suspended() -> Bool {
+  @rig is some(rig) and rig.context.state != :running and rig.context.current_time > 0.0
+}
+
+// The sound takes a moment to come back, which mustn't cost a rhythm its first step. But a note
+// only waits briefly, or all those of a long suspension would come out at once.
+action schedule_once_resumed(instrument: Instrument, semitones: Int, delay: Duration) {
+  overlap if running
+
+  due = Clock.monotonic() + delay
+  while Clock.monotonic() - due <= most_lateness {
+    if not is_suspended() {
+      schedule(instrument, semitones, max(due - Clock.monotonic(), 0s))
+      return
+    }
+
+    await sleep(10ms)
+  }
+}
+
 fn schedule(instrument: Instrument, semitones: Int, delay: Duration) {
   Rig { context, mixer, sounds } = @rig else return
-
-  // Notes that were queued while the sound was suspended would all come out at once.
-  if context.state != :running and context.current_time > 0.0 { return }
   speed = 2.0.pow(F64(semitones) / 12.0)
   source = AudioBufferSourceNode(context, buffer: sounds[Int(instrument)], playback_rate: speed)
   panner = StereoPannerNode(context, pan: pan_of(instrument))
