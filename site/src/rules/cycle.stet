@@ -18,6 +18,7 @@ pub spec fn is_true_repeat(chain: Chain, cycle: Cycle) -> Bool {
 
 pub fn find_cycle(chain: Chain) -> Cycle {
   claim is_true_repeat(chain, result)
+  claim result.length <= longest_length(chain.size)
   claim terminates
   claim never panics
 
@@ -37,6 +38,8 @@ pub fn find_cycle(chain: Chain) -> Cycle {
     decreases first_seen.count(seen => seen is none)
 
     if first_seen[now.squeezing.bits] is some(earlier) {
+      // Empty hands stay empty, so they're in no loop that's longer than a beat.
+      prove if first_seen[0] is some(past) { later(chain, past + 1) == later(chain, past) }
       return Cycle { lead_in: earlier, length: beat - earlier }
     }
 
@@ -68,12 +71,28 @@ pub fn Cycle.first_beat_like(self, beat: Size) -> Size {
   if @position(beat) is some(position) { @lead_in + position } else { beat }
 }
 
+// The score skips to a late page by way of that beat, and the report counts its place from it.
+pub proof fn first_beat_is_alike(chain: Chain, cycle: Cycle, beat: Size) {
+  require is_true_repeat(chain, cycle)
+  claim later(chain, cycle.first_beat_like(beat)) == later(chain, beat)
+  claim cycle.first_beat_like(beat) < cycle.lead_in + cycle.length
+  decreases beat
+
+  if beat >= cycle.lead_in + cycle.length {
+    first_beat_is_alike(chain, cycle, beat - cycle.length)
+    repeats_for_ever(chain, cycle, beat - cycle.length)
+  }
+}
+
 // A loop that has a squeeze in it can go through every pattern of hands but the empty one.
 pub fn longest_length(size: Headcount) -> Int { group_count(size) - 1 }
 
 // Reties the strings to make the longest loop. There are usually many ways, and `luck` picks one.
 // If nobody is squeezing, the first person starts.
 pub fn with_longest_loop(chain: Chain, luck: Size) -> Chain {
+  claim result.size == chain.size and find_cycle(result).length == longest_length(chain.size)
+  claim result.squeezing == chain.squeezing or chain.squeezing.is_empty()
+
   size = chain.size
   squeezing = if chain.squeezing.is_empty() { Group.of([0]) } else { chain.squeezing }
   for attempt in 0..group_count(size) {
@@ -88,5 +107,19 @@ pub fn with_longest_loop(chain: Chain, luck: Size) -> Chain {
 
 // Whether the last squeeze will drop off the end, and leave nobody squeezing.
 pub fn falls_silent(chain: Chain, cycle: Cycle) -> Bool {
+  claim if is_true_repeat(chain, cycle) {
+    every beat: Int {
+      if beat >= cycle.lead_in { later(chain, beat).squeezing.is_empty() == result }
+    }
+  }
+
+  prove every beat: Int {
+    if is_true_repeat(chain, cycle) and beat >= cycle.lead_in {
+      later(chain, beat).squeezing.is_empty() == later(chain, cycle.lead_in).squeezing.is_empty()
+    }
+  } by {
+    silent_throughout_or_never(chain, cycle, beat)
+  }
+
   chain.after(cycle.lead_in).squeezing.is_empty()
 }

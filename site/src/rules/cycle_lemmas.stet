@@ -25,3 +25,15 @@ proof fn never_sooner(chain: Chain, cycle: Cycle, beat: Int, gap: Int) {
     stays_alike(chain, lead_in, length, lead_in + gap)
   }
 }
+
+// Empty hands repeat after one beat, so a loop that has them has nothing else.
+proof fn silent_throughout_or_never(chain: Chain, cycle: Cycle, beat: Int) {
+  require is_true_repeat(chain, cycle) and beat >= cycle.lead_in
+  claim later(chain, beat).squeezing.is_empty() == later(chain, cycle.lead_in).squeezing.is_empty()
+
+  if beat > cycle.lead_in {
+    silent_throughout_or_never(chain, cycle, beat - 1)
+    stays_alike(chain, cycle.lead_in, cycle.length, beat - 1)
+    if cycle.length > 1 { never_sooner(chain, cycle, beat, 1) }
+  }
+}
