@@ -1,5 +1,9 @@
-import test_tabs { css, open_tab, role, wait }
+import random
+import test_tabs { BrowserTab, css, open_tab, role, wait }
 import ./reading { hands, text_of, tied }
+import ./rules/sketches { marks, sketch_of }
+import ./sound/listening { FakeSpeaker }
+import ./sound/speaker { Speaker }
 
 with test_tabs
 
@@ -54,4 +58,126 @@ test "sixteen people fit on a phone and a tablet" {
 test "no run of clicks and keys breaks the page" {
   set_time_limit(120s)
   open_tab("/").run_random_steps(80)
+}
+
+// A slow model of the chain and its history, which shares no code with the page.
+data Row { hands: List<Bool>, strings: List<Bool> }
+
+fn Row.next(self) -> Row {
+  var is_odd = false
+  for at, is_tied in @strings {
+    if is_tied and @hands[at] { is_odd = not is_odd }
+  }
+
+  Row { ..self, hands: [is_odd] + @hands[..@hands.size - 1] }
+}
+
+// Every row that comes before the first repeat, and how many of them never come back.
+fn Row.trail(self) -> (List<Row>, Int) {
+  var seen = List<Row>(), row = self
+  loop {
+    if seen.find(row) is some(lead_in) { return (seen, lead_in) }
+    seen.push(row)
+    row = row.next()
+  }
+}
+
+type Move = beat | rewind | undo | redo | add | remove | squeeze | string | reload
+data Model { start: Row, now: Row, past: List<Row> = [], future: List<Row> = [] }
+
+fn Model.start_from(edit self, row: Row) {
+  @start = row
+  @now = row
+}
+
+fn Model.change(edit self, alter: fn(edit Row)) {
+  alter(edit @now)
+  if @now == @start { return }
+  @past.push(@start)
+  @future.clear()
+  @start = @now
+}
+
+// Makes the move both here and on the page. Only a squeeze or a string needs the person.
+fn Model.make(edit self, move: Move, person: Int, tab: BrowserTab) {
+  size = @now.hands.size
+  match move {
+    :beat => {
+      tab.click("One beat")
+      @now = @now.next()
+    }
+    :rewind => {
+      tab.click("Rewind")
+      @now = @start
+    }
+    :undo => if @past.pop() is some(row) {
+      tab.click("Undo")
+      @future.push(@start)
+      @start_from(row)
+    }
+    :redo => if @future.pop() is some(row) {
+      tab.click("Redo")
+      @past.push(@start)
+      @start_from(row)
+    }
+    :add => if size < 16 {
+      tab.click("Add a person")
+      @change(row => row = Row { hands: row.hands + [false], strings: row.strings + [false] })
+    }
+    :remove => if size > 1 {
+      tab.click("Remove the last person")
+      @change(row => row = Row { hands: row.hands[..size - 1], strings: row.strings[..size - 1] })
+    }
+    :squeeze => {
+      tab.click("Person {person + 1} squeezes")
+      @change(row => row.hands[person] = not row.hands[person])
+    }
+    :string => {
+      tab.click("String from person {person + 1}")
+      @change(row => row.strings[person] = not row.strings[person])
+    }
+    :reload => {
+      tab.reload()
+      self = Model { start: @start, now: @start }
+    }
+  }
+}
+
+// The loop's length and the place in it.
+fn Model.figures(self) -> List<Text> {
+  (trail, lead_in) = @start.trail()
+  place = trail.find(@now) else panic("the trail has every row that the start leads to")
+  progress = if place < lead_in {
+    "Lead-in {place + 1} of {lead_in}"
+  } else {
+    "On beat {(place - lead_in + 1).with_commas()}"
+  }
+
+  [(trail.size - lead_in).with_commas(), progress]
+}
+
+fn numbers_of(row: [Bool]) -> Text {
+  var numbers = List<Text>()
+  for at, is_marked in row {
+    if is_marked { numbers.push("{at + 1}") }
+  }
+
+  numbers.join(" ")
+}
+
+// Opening a page is slow, so this takes a few long walks in place of many generated ones.
+test "through a walk of random moves, the stage and the report agree with a slow model"
+    with test_tabs, Speaker = FakeSpeaker {} {
+  set_time_limit(120s)
+  var dice = random.new(each(0..6))
+  tab = open_tab("/")
+  first = Row { hands: marks("x..xx.."), strings: marks("..x...x") }
+  var model = Model { start: first, now: first }
+  for _ in 0..60 {
+    model.make(Move.all[dice.below(Move.all.size)], dice.below(model.now.hands.size), tab)
+    expect hands(tab) == sketch_of(model.now.hands) and tied(tab) == numbers_of(model.now.strings)
+    expect tab.texts(css(".length strong, .progress")) == model.figures()
+    expect tab.is_disabled("Undo") == model.past.is_empty()
+    expect tab.is_disabled("Redo") == model.future.is_empty()
+  }
 }

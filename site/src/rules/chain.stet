@@ -78,7 +78,17 @@ pub fn Chain.beats(self, count: Size) -> List<Chain> {
   beats
 }
 
-pub fn Chain.resized(self, size: Headcount) -> Chain { Chain(size, @squeezing, @tied) }
+pub fn Chain.resized(self, size: Headcount) -> Chain {
+  // Those who stay keep their squeezes and strings, and a newcomer has neither.
+  claim result.size == size
+  claim every person in 0..max_people {
+    stays = person < min(size, @size)
+    result.squeezing.has(person) == (stays and @squeezing.has(person))
+      and result.tied.has(person) == (stays and @tied.has(person))
+  }
+
+  Chain(size, @squeezing, @tied)
+}
 
 pub fn Chain.with_squeeze_toggled(self, person: Person) -> Chain {
   Chain(@size, @squeezing.toggled(person), @tied)
