@@ -71,3 +71,12 @@ test "a damaged link is reported, and a damaged save is passed over" {
   tab.visit("/")
   expect tied(tab) == "3 7"
 }
+
+test "each kind of change outlasts a reload" {
+  tab = open_tab("/")
+  for (field, choice) in [("Tempo", "333"), ("Scale", "dusky"), ("Chime plays on", "odd")] {
+    tab.type(field, choice)
+    tab.reload()
+    expect tab.value(field) == choice
+  }
+}

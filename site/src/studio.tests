@@ -59,3 +59,26 @@ test "a chain that Undo brings back is heard from its first beat" {
   tab.click("Play")
   expect heard() == earlier + first_beat
 }
+
+test "a change while playing neither repeats a beat nor moves the next one" {
+  tab = open_tab("/")
+  tab.type("Tempo", "60")
+  tab.click("Play")
+  wait(1500ms)
+  tab.click("Add a person")
+  wait(400ms)
+  expect heard() == first_beat + second_beat
+  wait(200ms)
+  expect heard() == first_beat + second_beat + third_beat
+}
+
+test "a new tempo takes over from the next beat" {
+  tab = open_tab("/")
+  tab.type("Tempo", "60")
+  tab.click("Play")
+  tab.type("Tempo", "300")
+  wait(1100ms)
+  expect heard() == first_beat + second_beat
+  wait(200ms)
+  expect heard() == first_beat + second_beat + third_beat
+}

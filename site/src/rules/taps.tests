@@ -42,3 +42,8 @@ test "no tap is lost without a word" (gaps: List<Gap>) {
   transcript = tap_at(List.filled_by(gaps.size + 1, at => gaps[..at].sum(gap => Int(gap))))
   expect (transcript.steps.count(is_hit => is_hit) == gaps.size + 1) != transcript.is_cut_short
 }
+
+test "a pause of just two seconds is part of the rhythm, and a longer one isn't" {
+  expect steps_at([0, 1000, 3000]) == "xx.x"
+  expect steps_at([0, 1000, 3001]) == "x"
+}

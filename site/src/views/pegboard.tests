@@ -30,3 +30,13 @@ test "muting, a trigger and the scale each change what's heard" {
   tab.click("Mute Shaker")
   expect tab.count(css(".shaker.sounding")) == 1
 }
+
+test "someone who is removed gets their pegs back, even after a reload" {
+  tab = open_tab("/")
+  tab.click("Remove the last person")
+  expect text_of(tab, ".chime .peg[aria-pressed=true]") == "1 2"
+  tab.click("Chime watches person 1")
+  tab.reload()
+  tab.click("Add a person")
+  expect text_of(tab, ".chime .peg:last-child[aria-pressed=true]") == "4"
+}

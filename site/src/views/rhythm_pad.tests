@@ -125,3 +125,25 @@ test "building again keeps a tempo that the player has chosen since" {
   tab.click("Build the shortest chain")
   expect tab.value("Tempo") == "100"
 }
+
+test "a rhythm that was made to repeat can be left to wander again" {
+  tab = open_tab("/")
+  for button in ["Step 1", "Add a rest", "Make them repeat it"] { tab.click(button) }
+  expect text_of(tab, ".finding")
+    == "That takes 2 people and 1 string. Their chain loops every 2 beats."
+  tab.click("Make them repeat it")
+  expect text_of(tab, ".finding")
+    == "That takes 1 person and 0 strings. Their chain ends in silence."
+}
+
+test "sixteen steps are all heard, even those that need everyone or have no hit" {
+  tab = open_tab("/")
+  tab.type("Tempo", "240")
+  sketch = each("...............x", "x..x.xx...xxxx.x", "................")
+  for _ in 0..2 { tab.click("Step 16") }
+  for step, is_hit in marks(sketch) {
+    if is_hit { tab.click("Step {step + 1}") }
+  }
+
+  expect build_and_listen(tab, 16) == sketch
+}
