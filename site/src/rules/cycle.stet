@@ -78,10 +78,7 @@ pub proof fn first_beat_is_alike(chain: Chain, cycle: Cycle, beat: Size) {
   claim cycle.first_beat_like(beat) < cycle.lead_in + cycle.length
   decreases beat
 
-  if beat >= cycle.lead_in + cycle.length {
-    first_beat_is_alike(chain, cycle, beat - cycle.length)
-    repeats_for_ever(chain, cycle, beat - cycle.length)
-  }
+  if beat >= cycle.lead_in + cycle.length { first_beat_is_alike(chain, cycle, beat - cycle.length) }
 }
 
 // A loop that has a squeeze in it can go through every pattern of hands but the empty one.

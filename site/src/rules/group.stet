@@ -14,12 +14,7 @@ pub fn Group.of(people: [Person]) -> Group {
   claim every person in 0..max_people { result.has(person) == people.has(person) }
 
   var bits: u16 = 0
-  for at, person in people {
-    invariant every other in 0..max_people { Group { bits }.has(other) == people[..at].has(other) }
-
-    bits |= u16(1) << person
-  }
-
+  for person in people { bits |= u16(1) << person }
   Group { bits }
 }
 
@@ -39,10 +34,6 @@ pub fn Group.members(self) -> List<Person> {
 
   var members = List<Person>()
   for person in 0..max_people {
-    invariant every other in 0..max_people {
-      members.has(other) == (other < person and @has(other))
-    }
-
     if @has(person) { members.push(person) }
   }
 

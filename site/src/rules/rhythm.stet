@@ -44,6 +44,7 @@ pub fn shortest_chain(rhythm: Rhythm, ending: Ending) -> Chain {
   claim never panics
 
   for size in 1..rhythm.size {
+    // Every smaller size has been ruled out, so the first chain that's found is the shortest.
     invariant every other: Chain {
       if plays(other, rhythm, ending) { other.size >= size }
     }
