@@ -36,6 +36,14 @@ test "T taps once, however long it's held" {
   expect text_of(tab, ".step[aria-pressed=true]") == "1 3 4"
 }
 
+test "holding P doesn't pause the music again" {
+  tab = open_tab("/")
+  tab.key_down("p")
+  tab.key_repeat("p")
+  tab.key_up("p")
+  expect tab.is_visible("Pause")
+}
+
 test "the help opens and closes" {
   tab = open_tab("/")
   tab.click("How it works")

@@ -147,3 +147,11 @@ test "sixteen steps are all heard, even those that need everyone or have no hit"
 
   expect build_and_listen(tab, 16) == sketch
 }
+
+test "a tap just after a build starts a new rhythm" {
+  tab = open_tab("/")
+  tap_out(tab, "x.xx")
+  tab.click("Build the shortest chain")
+  tap_out(tab, "x")
+  expect draft(tab) == "x"
+}

@@ -47,3 +47,12 @@ test "undoing a change to the band or the tempo doesn't move the squeezes" {
   tab.click("Undo")
   expect hands(tab) == ".x..xx." and text_of(tab, ".handbell .peg.lit") == "2"
 }
+
+test "a tempo that's chosen after an Undo can be undone too" {
+  tab = open_tab("/")
+  for tempo in ["100", "300"] {
+    tab.type("Tempo", tempo)
+    tab.click("Undo")
+    expect tab.value("Tempo") == "220"
+  }
+}
