@@ -5,7 +5,7 @@ A music toy. A row of people pass a squeeze along on every beat, and the first o
 It's written in Stet, whose pages are experimental, and it has only been tried in Chromium.
 
     stet run      # serves the page, and prints its address
-    stet test
+    stet test     # add --scripts to listen to the built page too, which needs Node and Chromium
     stet prove
 
 ## How to play
@@ -20,19 +20,27 @@ It's written in Stet, whose pages are experimental, and it has only been tried i
 
 These are proved, for every chain of 1 to 16 people and every rhythm of 1 to 16 steps. The files are in site/src/rules.
 
-| Rule | What's proved | Where |
-|-|-|-|
-| Each squeeze moves exactly one person per beat. | After a beat, everyone but the first has what the person before them had. The first squeezes just when an odd number of strings tugged. The playhead's hands are always those of its beat. | chain.stet, playhead.stet |
-| The loop length is the true repeat. | After any lead-in, the hands come back after exactly that many beats, for ever, and never sooner. The search always gives an answer. | cycle.stet |
-| A built chain reproduces every entered step. | Its last person plays each hit and rest in order, and no chain of fewer people could. If it's made to repeat, it's then back at its start, and it's the shortest chain that is. There's always an answer. | rhythm.stet |
+| Rule | What's proved | Where the proof stops | Where |
+|-|-|-|-|
+| Each squeeze moves exactly one person per beat. | After a beat, everyone but the first has what the person before them had. The first squeezes just when an odd number of strings tugged. The playhead's hands are always those of its beat. Adding or removing someone leaves the others as they were. | That the page moves the playhead once a beat is tested. | chain.stet, playhead.stet |
+| The loop length is the true repeat. | After any lead-in, the hands come back after exactly that many beats, for ever, and never sooner. The search always gives an answer. A beat's place in the loop is right, and so is whether the squeezes run out. | The report's words, its time and its picture are tested. | cycle.stet |
+| The loop is that of the chain that's playing. | The song, the playhead and the loop are always of one chain, whatever a handler does. | That the stage and the report draw them is tested, and so is which song Undo brings back. | performance.stet |
+| **Tie the longest loop** does. | No chain of that size has a longer loop than the one that it returns. | Each candidate is checked as it runs, and it panics if none passes. That one always does is only tested. | cycle.stet |
+| A built chain reproduces every entered step. | Its last person plays each hit and rest in order, and no chain of fewer people could. If it's made to repeat, it's then back at its start, and it's the shortest chain that is. Of those that are equally short, it has a tied last person if any has, and then the fewest strings. There's always an answer. | It starts from the steps, and not from the taps. | rhythm.stet |
+| The band plays that rhythm. | With the band that's built for it, the woodblock has a note on each hit, and no instrument has one in a rest. | That the button opens this chain and band at the first step, and that the notes reach the speaker, is tested. | arranging.stet |
+| An instrument follows its pegs. | It has one note on a beat just when its choice of hands squeeze and it isn't muted, and otherwise none. The note is in its range. | Which note a bell picks is tested. | band.stet |
+| A page that was held up doesn't rush. | Each beat is set to be heard at least a whole beat after the one before, and never in the past. A timer that's up to 60 ms late doesn't move it. | It covers the first million hours of playing. That the page waits and strikes at those times is tested. | metronome.stet |
 
-These are only tested:
+No proof covers what's drawn, or the sound itself. These are only tested:
 
-- That the page shows and sounds what those functions return, and that its controls, Undo, links and saving work.
+- That the page shows what those functions return, and that its controls, Undo, links and saving work. Walks of random moves compare the stage, the report and Undo with a slow model.
 - Turning taps into steps. That's a guess at your beat, and uneven tapping can fool it, so the steps are shown for you to correct.
-- Which notes the band plays, and that after a build it plays the last person's rhythm and nothing between.
-- That **Tie the longest loop** finds the longest.
-- That the bells are in tune and no single note clips. Tests hear the notes through a fake speaker. The real output's level and timing were measured by hand, and nobody has yet judged it by ear.
+- That the page makes sound. test/sound.mjs opens the built page in Chromium, and measures what reaches a real AudioContext's output.
+- How it sounds. The same script has Chromium render the sound on a clock of its own. Each instrument reaches both ears, each bell's notes in the Sunny scale are within a tenth of a semitone, and the whole band on every beat at the fastest tempo doesn't clip. Notes keep their times through a late timer, a hold-up and a simulated suspension of the sound. The other scales are checked by their notes' names.
+
+The limits on a row's size, a rhythm's length and the tempo are in their types, and are checked at run time wherever they aren't proved. A link or a saved song is checked as it's read.
+
+Nothing tests what **Copy link** does when the browser refuses the clipboard, and nobody has yet judged the sound by ear.
 
 ## What the brief left open
 
@@ -43,6 +51,7 @@ These are only tested:
 - A chain whose last person has no string may begin with beats that never come back. They're reported as a lead-in, and aren't counted in the loop. The loop is that of the hands, so the music may repeat sooner.
 - Changing the chain makes the hands that are showing its new start. Someone who is removed loses their squeeze and string, but their pegs come back if they do.
 - The browser keeps one song, which is the last that was changed in any tab. A friend's link replaces it only once you change something.
+- If the browser has suspended the sound, as a phone does for a call, a note waits for it to come back, and is dropped once it's 100 ms late.
 
 ## The code
 
