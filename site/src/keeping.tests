@@ -1,4 +1,4 @@
-import test_tabs { open_tab }
+import test_tabs { css, open_tab, wait }
 import ./reading { hands, text_of, tied }
 
 with test_tabs
@@ -79,4 +79,25 @@ test "each kind of change outlasts a reload" {
     tab.reload()
     expect tab.value(field) == choice
   }
+}
+
+test "one's own song can be brought back after a change to a friend's has replaced it" {
+  tab = open_tab("/")
+  tab.click("String from person 1")
+  tab.visit(link)
+  tab.click("Mute Chime")
+  expect tab.is_visible("This song has replaced the one that was saved in this browser.")
+  wait(10m)
+  tab.click("Bring it back")
+  expect tied(tab) == "1 3 7" and tied(open_tab("/")) == "1 3 7"
+  tab.click("Undo")
+  expect tied(tab) == "2 3" and text_of(tab, ".silenced .name") == "Chime Woodblock"
+}
+
+test "the player is told, once, that their song can't be saved" {
+  tab = open_tab(each("/", link))
+  tab.set_storage_full(true)
+  for person in [1, 2] { tab.click("String from person {person}") }
+  expect tab.count(css("[data-kind=warning]")) == 1
+  expect tab.has_text(css("[data-kind=warning]"), "This browser wouldn't save your song.")
 }
