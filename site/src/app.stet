@@ -1,5 +1,6 @@
 import widgets/toasts
 import widgets/tooltips
+import ./keeping
 import ./keys
 import ./sound/speaker { Speaker, WebSpeaker }
 import ./studio
@@ -12,6 +13,9 @@ import ./views/toolbar { Toolbar }
 import ./views/transport { Transport }
 
 with Speaker = WebSpeaker {}
+
+// Saving replaces someone's work, so there's just one place that does it.
+claim never uses Storage.set except [keeping.save]
 
 view Page() {
   <div class="page" on.keydown={keys.press(event)}>

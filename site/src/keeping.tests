@@ -1,5 +1,8 @@
-import test_tabs { css, open_tab, wait }
+import random
+import test_tabs { BrowserTab, css, open_tab, wait }
 import ./reading { hands, text_of, tied }
+import ./sound/listening { FakeSpeaker }
+import ./sound/speaker { Speaker }
 
 with test_tabs
 
@@ -100,4 +103,47 @@ test "the player is told, once, that their song can't be saved" {
   for person in [1, 2] { tab.click("String from person {person}") }
   expect tab.count(css("[data-kind=warning]")) == 1
   expect tab.has_text(css("[data-kind=warning]"), "This browser wouldn't save your song.")
+}
+
+type Move = go_home | follow_link | string | peg | slide | surprise | build | undo | redo
+
+fn make(move: Move, tab: BrowserTab, edit dice: random.Rng) {
+  match move {
+    :go_home => tab.visit("/")
+    :follow_link => tab.visit(link)
+    :string => tab.click("String from person 1")
+    :peg => tab.click("Chime watches person 1")
+    :slide => tab.type("Tempo", "{60 + dice.below(500)}")
+    :surprise => tab.click("Surprise me")
+    :build => for button in ["Step {1 + dice.below(6)}", "Build the shortest chain"] {
+      tab.click(button)
+    }
+    :undo => tab.press("ctrl+z")
+    :redo => tab.press("ctrl+shift+z")
+  }
+}
+
+fn song_in(tab: BrowserTab) -> Text? {
+  tab.click("Copy link")
+  (try tab.copied()).cut('=').1
+}
+
+test "whatever two tabs do, a saved song is replaced only where it was open or is offered back"
+    with test_tabs, Speaker = FakeSpeaker {} {
+  set_time_limit(120s)
+  var dice = random.new(each(0..3))
+  tabs = [open_tab("/"), open_tab(link)]
+  for _ in 0..30 {
+    tab = tabs[dice.below(2)]
+    (was_open, was_saved) = (song_in(tab), tab.stored(:local, "song"))
+    make(Move.all[dice.below(Move.all.size)], tab, edit dice)
+    saved = tab.stored(:local, "song")
+    is_at_risk = was_saved is not none and was_saved != saved and was_saved != was_open
+    expect tab.is_visible("Bring it back") == is_at_risk
+    if not is_at_risk { continue }
+    tab.click("Bring it back")
+    expect song_in(tab) == was_saved and tab.stored(:local, "song") == was_saved
+    tab.click("Undo")
+    expect song_in(tab) == saved
+  }
 }
