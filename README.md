@@ -50,7 +50,7 @@ Nothing tests what **Copy link** does when the browser refuses the clipboard, an
 - Building a chain also replaces the band's pegs, and takes the tempo of the taps. Undo brings the old song back.
 - A chain whose last person has no string may begin with beats that never come back. They're reported as a lead-in, and aren't counted in the loop. The loop is that of the hands, so the music may repeat sooner.
 - Changing the chain makes the hands that are showing its new start. Someone who is removed loses their squeeze and string, but their pegs come back if they do.
-- The browser keeps one song, which is the last that was changed in any tab. A friend's link replaces it only once you change something.
+- The browser keeps one song, which is the last that was changed in any tab. A friend's link replaces it only once you change something. If a tab replaces a song that it didn't have open, a notice offers that song back, until it's dismissed or the page is left. If the browser won't save, the page says so, and keeps the song in its address.
 - If the browser has suspended the sound, as a phone does for a call, a note waits for it to come back, and is dropped once it's 100 ms late.
 
 ## The code

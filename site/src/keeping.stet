@@ -6,6 +6,9 @@ import ./rules/song { Song }
 import ./rules/song_code { decode, encode }
 import ./rules/tunes
 
+// Whether the player has been told that saving is failing.
+var has_warned = false
+
 pub fn opening_song() -> Song { linked_song() else saved_song() else tunes.lantern_walk }
 
 fn linked_song() -> Song? { decode(try router.query("song")) }
@@ -23,14 +26,31 @@ task report_damaged_link {
 }
 
 // Only a change is saved, so just listening to a friend's link doesn't replace one's own song.
-pub fn save(song: Song) {
+// Returns the other song that this one has replaced, if any.
+pub fn save(song: Song) -> Song? {
+  replaced = saved_song()
   if not Storage.set(:local, "song", encode(song)) {
     // With no storage, the address can still carry the song through a reload.
     show_in_address(song)
-  } else if router.query("song") is not none {
-    // Otherwise a reload would bring back the link's song.
-    router.replace("?")
+    warn_unsaved()
+    return none
   }
+
+  @has_warned = false
+
+  // Otherwise a reload would bring back the link's song.
+  if router.query("song") is not none { router.replace("?") }
+  if replaced == song { none } else { replaced }
+}
+
+fn warn_unsaved() {
+  if @has_warned { return }
+  @has_warned = true
+  toasts.show(
+    "This browser wouldn't save your song. Copy its link to keep it.",
+    kind: :warning,
+    duration: 10s,
+  )
 }
 
 pub action copy_link(song: Song) {

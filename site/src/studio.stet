@@ -1,5 +1,6 @@
 // The song that's open, and the playing of it.
 import extra/undo
+import widgets/toasts
 import ./keeping
 import ./rules/band { Instrument, Part, Trigger, notes_for }
 import ./rules/chain { Chain }
@@ -124,17 +125,35 @@ pub fn set_scale(scale: Scale) { change_to(Song { ..@song, scale }) }
 pub fn set_tempo(tempo: Tempo) {
   if tempo == @song.tempo { return }
   if not @is_sliding { @history.record(@song) }
-  @performance.set_song(Song { ..@song, tempo })
+  adopt(Song { ..@song, tempo })
   @is_sliding = true
-  keeping.save(@song)
 }
 
 fn change_to(changed: Song) {
   if changed == @song { return }
   @history.record(@song)
+  adopt(changed)
+}
+
+fn adopt(changed: Song) {
+  was_open = copy @song
   @performance.set_song(changed)
   @is_sliding = false
-  keeping.save(@song)
+
+  // After a friend's link or a change in another tab, the saved song isn't one that Undo has.
+  if keeping.save(changed) is some(replaced) and replaced != was_open { offer_back(replaced) }
+}
+
+action offer_back(replaced: Song) {
+  overlap if running
+
+  if await toasts.show_with_button(
+    "This song has replaced the one that was saved in this browser.",
+    "Bring it back",
+    duration: 0s,
+  ) {
+    open(replaced)
+  }
 }
 
 pub fn undo_change() {
@@ -149,8 +168,6 @@ pub fn redo_change() {
 
 fn follow_history(restored: Song) {
   is_another_chain = restored.chain != @song.chain
-  @performance.set_song(restored)
-  @is_sliding = false
-  keeping.save(@song)
+  adopt(restored)
   if is_another_chain { rewind() }
 }
