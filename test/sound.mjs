@@ -134,6 +134,16 @@ test("a rhythm that's built after the sound was suspended keeps its first step",
   assert.deepEqual([...new Set(await tab.run("tape.strikesMs"))], [1060, 1560, 1810]);
 });
 
+test("a rhythm keeps its first steps though the sound is slow to come back", async (t) => {
+  const tab = await open(t, ring([], 240));
+  await tab.click("One beat");
+  await tab.run("tape.suspend(600), tape.wait(1000)");
+  for (const step of [1, 2, 4]) await tab.click(`Step ${step}`);
+  await tab.click("Build the shortest chain");
+  await tab.run("tape.wait(1500)");
+  assert.deepEqual([...new Set(await tab.run("tape.strikesMs"))], [1660, 1910, 2410]);
+});
+
 test("the notes of a long suspension don't all come out when it ends", async (t) => {
   const tab = await open(t, ring(["woodblock"], 120));
   await tab.click("One beat");
