@@ -29,7 +29,11 @@ export function recorder() {
   const realTimeout = window.setTimeout.bind(window);
   const settle = () => new Promise((resolve) => realTimeout(resolve));
   const timers = new Map();
+  const strikeTimes = [];
   let nowMs = 0, lastTimer = 0, context;
+
+  // When the sound's own clock began. It stays at 0 until then.
+  let startedMs = 0;
 
   performance.now = () => nowMs;
   window.clearTimeout = (id) => timers.delete(id);
@@ -43,27 +47,34 @@ export function recorder() {
       super(2, tape.seconds * sampleRate, sampleRate);
       context = this;
     }
-    get currentTime() { return nowMs / 1000; }
+    get currentTime() { return Math.max(nowMs - startedMs, 0) / 1000; }
     get state() { return tape.isSuspended ? "suspended" : "running"; }
     async resume() {
       await new Promise((resolve) => setTimeout(resolve, tape.resumeMs));
       tape.isSuspended = false;
+      startedMs = Math.min(startedMs, nowMs);
     }
   };
 
   const { start } = AudioBufferSourceNode.prototype;
   AudioBufferSourceNode.prototype.start = function (when = 0) {
-    tape.strikesMs.push(Math.round(Math.max(when * 1000, nowMs)));
+    strikeTimes.push(Math.max(when, context.currentTime));
     start.call(this, when);
   };
 
   window.tape = {
     seconds: 11,
-    strikesMs: [],
     isSuspended: false,
+    get strikesMs() { return strikeTimes.map((time) => Math.round(startedMs + time * 1000)); },
 
     // Stops the sound, as a phone does for a call. It comes back this long after it's asked to.
     suspend(resumeMs) { Object.assign(tape, { isSuspended: true, resumeMs }); },
+
+    // The sound takes this long to start for the first time, as wireless earphones may.
+    startLate(ms) {
+      tape.suspend(ms);
+      startedMs = Infinity;
+    },
 
     async wait(ms) {
       const endMs = nowMs + ms;
