@@ -36,7 +36,7 @@ No proof covers what's drawn, or the sound itself. These are only tested:
 - That the page shows what those functions return, and that its controls, Undo, links and saving work. Walks of random moves compare the stage, the report and Undo with a slow model.
 - Turning taps into steps. That's a guess at your beat, and uneven tapping can fool it, so the steps are shown for you to correct.
 - That the page makes sound. test/sound.mjs opens the built page in Chromium, and measures what reaches a real AudioContext's output.
-- How it sounds. The same script has Chromium render the sound on a clock of its own. Each instrument reaches both ears, each bell's notes in the Sunny scale are within a tenth of a semitone, and the whole band on every beat at the fastest tempo doesn't clip. Notes keep their times through a late timer, a hold-up and a simulated suspension of the sound. The other scales are checked by their notes' names.
+- How it sounds. The same script has Chromium render the sound on a clock of its own. Each instrument reaches both ears, each bell's notes in the Sunny scale are within a tenth of a semitone, and the whole band on every beat at the fastest tempo doesn't clip. Notes keep their times through a late timer, a hold-up, and a simulated slow start or suspension of the sound. The other scales are checked by their notes' names.
 
 The limits on a row's size, a rhythm's length and the tempo are in their types, and are checked at run time wherever they aren't proved. A link or a saved song is checked as it's read.
 
@@ -51,7 +51,7 @@ Nothing tests what **Copy link** does when the browser refuses the clipboard, an
 - A chain whose last person has no string may begin with beats that never come back. They're reported as a lead-in, and aren't counted in the loop. The loop is that of the hands, so the music may repeat sooner.
 - Changing the chain makes the hands that are showing its new start. Someone who is removed loses their squeeze and string, but their pegs come back if they do.
 - The browser keeps one song, which is the last that was changed in any tab. A friend's link replaces it only once you change something. If a tab replaces a song that it didn't have open, a notice offers that song back, until it's dismissed or the page is left. If the browser won't save, the page says so, and keeps the song in its address.
-- If the browser has suspended the sound, as a phone does for a call, a note waits for it to come back, and is dropped once it's 100 ms late.
+- The music waits up to three seconds for the browser to start its sound, or to bring it back after a phone call, and then goes on in silence until it does. If the sound was suspended, the note of a tap or of **One beat** waits only 100 ms.
 
 ## The code
 

@@ -131,7 +131,7 @@ test("a rhythm that's built after the sound was suspended keeps its first step",
   for (const step of [1, 3, 4]) await tab.click(`Step ${step}`);
   await tab.click("Build the shortest chain");
   await tab.run("tape.wait(900)");
-  assert.deepEqual([...new Set(await tab.run("tape.strikesMs"))], [1060, 1560, 1810]);
+  assert.deepEqual([...new Set(await tab.run("tape.strikesMs"))], [1090, 1590, 1840]);
 });
 
 test("a rhythm keeps its first steps though the sound is slow to come back", async (t) => {

@@ -11,6 +11,8 @@ import ./rules/performance { Performance }
 import ./rules/song { Scale, Song, Tempo }
 import ./sound/speaker { Speaker }
 
+const longest_wait_for_sound = 3s
+
 var performance = Performance(keeping.opening_song())
 pub var is_playing = false
 pub var history = undo.History<Song>.new()
@@ -33,14 +35,24 @@ task keep_time {
   run while @is_playing
   restart on @rewind_count
 
+  await wait_for_sound()
   started = Clock.monotonic()
   var metronome = Metronome()
   loop {
     delay = metronome.tick(Clock.monotonic() - started, 1m / @song.tempo)
     if not @is_cued { @performance.advance() }
-    sound_beat(delay)
+
+    // Beats that were kept until the sound woke would all come out at once.
+    if Speaker.is_asleep() { @is_cued = false } else { sound_beat(delay) }
     await sleep(started + metronome.due - Clock.monotonic())
   }
+}
+
+// A rhythm's first steps would be lost if it began before the sound did. But the sound may never
+// come, and the stage is still worth watching.
+fn wait_for_sound() {
+  deadline = Clock.monotonic() + longest_wait_for_sound
+  while Speaker.is_asleep() and Clock.monotonic() < deadline { await sleep(10ms) }
 }
 
 fn sound_beat(delay: Duration) {

@@ -7,6 +7,8 @@ pub data FakeSpeaker {}
 pub FakeSpeaker is Speaker {
   fn wake(self) {}
 
+  fn is_asleep(self) -> Bool { false }
+
   fn strike(self, _instrument: Instrument, _semitones: Int, _delay: Duration) {}
 }
 

@@ -8,6 +8,9 @@ const most_lateness = 100ms
 pub port Speaker {
   // Gets ready to play. A browser only allows that after a click or a key press.
   wake()
+
+  // Whether the browser has yet to start the sound, or has suspended it.
+  is_asleep() -> Bool
   strike(instrument: Instrument, semitones: Int, delay: Duration)
 }
 
@@ -19,6 +22,8 @@ var rig: Rig? = none
 
 pub WebSpeaker is Speaker {
   fn wake(self) { switch_on() }
+
+  fn is_asleep(self) -> Bool { is_stopped() }
 
   fn strike(self, instrument: Instrument, semitones: Int, delay: Duration) {
     if is_suspended() {
@@ -41,12 +46,14 @@ action resume(context: AudioContext) {
   await context.resume() catch _ {}
 }
 
-// A context that has yet to start doesn't count, since it's just about to.
+fn is_stopped() -> Bool { @rig is some(rig) and rig.context.state != :running }
+
+// A context that has yet to start doesn't count, so that a first press is heard however late.
 fn is_suspended() -> Bool {
   @rig is some(rig) and rig.context.state != :running and rig.context.current_time > 0.0
 }
 
-// The sound takes a moment to come back, which mustn't cost a rhythm its first step. But a note
+// The sound takes a moment to come back, which mustn't silence the press that woke it. But a note
 // only waits briefly, or all those of a long suspension would come out at once.
 action schedule_once_resumed(instrument: Instrument, semitones: Int, delay: Duration) {
   overlap if running

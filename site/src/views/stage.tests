@@ -1,5 +1,7 @@
 import test_tabs { css, open_tab, wait }
 import ../reading { hands, text_of, tied }
+import ../sound/listening { FakeSpeaker }
+import ../sound/speaker { Speaker }
 
 with test_tabs
 
@@ -23,7 +25,7 @@ test "each beat moves the squeezes, and person 1 does what was forecast" {
   expect hands(tab) == "x..xx.."
 }
 
-test "Play keeps to the tempo until it's paused" {
+test "Play keeps to the tempo until it's paused" with test_tabs, Speaker = FakeSpeaker {} {
   tab = open_tab("/")
   tab.type("Tempo", "60")
   tab.click("Play")
