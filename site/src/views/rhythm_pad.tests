@@ -155,3 +155,12 @@ test "a tap just after a build starts a new rhythm" {
   tap_out(tab, "x")
   expect draft(tab) == "x"
 }
+
+test "a rhythm that's built again after Undo or another tune still has the tempo of its taps" {
+  tab = open_tab("/")
+  tap_out(tab, "x.xx")
+  tab.click("Build the shortest chain")
+  for button in each(List.filled(1, "Undo"), ["Tunes", "Temple Rain"]) { tab.click(button) }
+  tab.click("Build the shortest chain")
+  expect tab.value("Tempo") == "240"
+}
