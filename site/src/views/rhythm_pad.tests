@@ -1,3 +1,4 @@
+import random
 import test_tabs { BrowserTab, css, open_tab, wait }
 import ../reading { hands, text_of, tied }
 import ../rules/sketches { marks, sketch_of }
@@ -163,4 +164,43 @@ test "a rhythm that's built again after Undo or another tune still has the tempo
   for button in each(List.filled(1, "Undo"), ["Tunes", "Temple Rain"]) { tab.click(button) }
   tab.click("Build the shortest chain")
   expect tab.value("Tempo") == "240"
+}
+
+type Move = tap | slide | undo | redo | tune | step | string
+
+test "whatever comes between builds, a rhythm's tempo is one that the player gave it" {
+  set_time_limit(120s)
+  var dice = random.new(each(0..3))
+  tab = open_tab("/")
+  tab.click("Shave and a Haircut")
+
+  // The tempo that the rhythm came with, and each that the slider has been put at since.
+  var given: List<Text> = ["320"]
+  for _ in 0..12 {
+    tab.click("Build the shortest chain")
+    expect given.has(tab.value("Tempo"))
+    tab.click("Pause")
+    for _ in 0..=dice.below(3) {
+      match Move.all[dice.below(Move.all.size)] {
+        :tap => {
+          tempo = [120, 200, 300][dice.below(3)]
+          wait(3s)
+          tab.press("t")
+          wait(1m / tempo)
+          tab.press("t")
+          given = ["{tempo}"]
+        }
+        :slide => {
+          tempo = "{401 + dice.below(200)}"
+          tab.type("Tempo", tempo)
+          given.push(tempo)
+        }
+        :undo => tab.press("ctrl+z")
+        :redo => tab.press("ctrl+shift+z")
+        :tune => for button in ["Tunes", "Temple Rain", "Pause"] { tab.click(button) }
+        :step => tab.click("Step 3")
+        :string => tab.click("String from person 1")
+      }
+    }
+  }
 }
