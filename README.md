@@ -47,7 +47,7 @@ Nothing tests what **Copy link** does when the browser refuses the clipboard, an
 - The last person is the one who plays a tapped rhythm. The first person may have a string of their own, and a chain has at least one person.
 - A rhythm has up to 16 steps, since a longer one may need more than the 16 people who fit. The page says so if it leaves taps out. A pause of over two seconds starts a new rhythm.
 - Of the chains that are equally short, it picks one whose last person is tied, and then the one with the fewest strings.
-- Building a chain also replaces the band's pegs, and takes the tempo of the taps. Undo brings the old song back.
+- Building a chain also replaces the band's pegs, and takes the tempo of the taps. Building it again keeps a tempo that you've just chosen with the slider. Undo brings the old song back.
 - A chain whose last person has no string may begin with beats that never come back. They're reported as a lead-in, and aren't counted in the loop. The loop is that of the hands, so the music may repeat sooner.
 - Changing the chain makes the hands that are showing its new start. Someone who is removed loses their squeeze and string, but their pegs come back if they do.
 - The browser keeps one song, which is the last that was changed in any tab. A friend's link replaces it only once you change something. If a tab replaces a song that it didn't have open, a notice offers that song back, until it's dismissed or the page is left. If the browser won't save, the page says so, and keeps the song in its address.

@@ -24,12 +24,16 @@ var rewind_count = 0
 // Whether the latest change was to the tempo.
 var is_sliding = false
 
+// Where the player last put the tempo's slider, since a song was opened.
+var slid_to: Tempo? = none
+
 pub live song = @performance.song
 pub live playhead = @performance.playhead
 pub live cycle = @performance.cycle
 pub live start = @song.chain
 pub live chain = @playhead.now
 pub live notes = notes_for(@song.band, @chain)
+pub live is_tempo_chosen = @slid_to == @song.tempo
 
 task keep_time {
   run while @is_playing
@@ -89,6 +93,7 @@ pub fn rewind() {
 // Plays another song from its start.
 pub fn open(other: Song) {
   change_to(other)
+  @slid_to = none
   rewind()
   play()
 }
@@ -139,6 +144,7 @@ pub fn set_tempo(tempo: Tempo) {
   if not @is_sliding { @history.record(@song) }
   adopt(Song { ..@song, tempo })
   @is_sliding = true
+  @slid_to = tempo
 }
 
 fn change_to(changed: Song) {

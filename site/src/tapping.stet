@@ -14,6 +14,9 @@ pub var ending = Ending.wander
 var taps = Taps()
 var built: Built? = none
 
+// Whether the draft's tempo is newer than the last build.
+var is_tempo_new = false
+
 pub live found = Rhythm.of(@draft.steps).map(rhythm => arrange(rhythm, @ending))
 
 // The rhythm that the chain on the stage was built from. It's empty once that chain is changed.
@@ -37,6 +40,7 @@ pub fn tap(time_ms: F64) {
   Speaker.wake()
   Speaker.strike(:woodblock, 0, 0s)
   @draft = @taps.add(time_ms)
+  @is_tempo_new = true
 }
 
 // A step past the end lengthens the rhythm, with rests up to it.
@@ -64,18 +68,20 @@ pub fn clear() {
 pub fn enter_example() {
   stop_tapping()
   @draft = Transcript { steps: "x.xxx.x...x.x.".bytes.map(mark => mark == 'x'), tempo: 320 }
+  @is_tempo_new = true
 }
 
 pub fn set_ending(choice: Ending) { @ending = choice }
 
 pub fn build() {
   Arrangement { chain, band } = @found else return
+
+  // If the player has changed the tempo since the last build, this one shouldn't change it back.
+  if studio.is_tempo_chosen and not @is_tempo_new { @draft.tempo = studio.song.tempo }
+  @is_tempo_new = false
   tempo = @draft.tempo else studio.song.tempo
   studio.open(Song { ..studio.song, chain, band, tempo })
   @built = Built { chain, steps: @draft.steps }
-
-  // If the player now changes the tempo, building again shouldn't change it back.
-  @draft.tempo = none
   stop_tapping()
 }
 
