@@ -63,6 +63,8 @@ pub proof fn repeats_for_ever(chain: Chain, cycle: Cycle, beat: Int) {
 
 // How far round the loop a beat is, counting from 0. It's none during the lead-in.
 pub fn Cycle.position(self, beat: Size) -> Size? {
+  claim (result is none) == (beat < @lead_in)
+
   if beat < @lead_in { none } else { (beat - @lead_in) % @length }
 }
 

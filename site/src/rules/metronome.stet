@@ -22,6 +22,9 @@ pub fn Metronome.tick(edit self, now: Duration, beat: Duration) -> Duration {
   // A timer that's only a little late doesn't move the beat at all.
   claim if is_in_range and now <= old @due + 60ms { heard_at == old @due + sound_delay }
 
+  // However long the hold-up was, the music comes straight back after it.
+  claim if is_in_range and now >= old @due { result <= 60ms }
+
   if now - @due > sound_delay { @due = now }
   delay = sound_delay - (now - @due)
   @due += beat
