@@ -33,14 +33,14 @@ These are proved, for every chain of 1 to 16 people and every rhythm of 1 to 16 
 
 No proof covers what's drawn, or the sound itself. These are only tested:
 
-- That the page shows what those functions return, and that its controls, Undo, links and saving work. Walks of random moves compare the stage, the report and Undo with a slow model.
+- That the page shows what those functions return, and that its controls, Undo, links and saving work. Walks of random moves compare the stage, the report and Undo with a slow model. Others check that two tabs don't lose a saved song, and that a rhythm keeps its tempo. test/copy_link.mjs tries a browser that refuses the clipboard.
 - Turning taps into steps. That's a guess at your beat, and uneven tapping can fool it, so the steps are shown for you to correct.
 - That the page makes sound. test/sound.mjs opens the built page in Chromium, and measures what reaches a real AudioContext's output.
 - How it sounds. The same script has Chromium render the sound on a clock of its own. Each instrument reaches both ears, each bell's notes in the Sunny scale are within a tenth of a semitone, and the whole band on every beat at the fastest tempo doesn't clip. Notes keep their times through a late timer, a hold-up, and a simulated slow start or suspension of the sound. The other scales are checked by their notes' names.
 
 The limits on a row's size, a rhythm's length and the tempo are in their types, and are checked at run time wherever they aren't proved. A link or a saved song is checked as it's read.
 
-Nothing tests what **Copy link** does when the browser refuses the clipboard, and nobody has yet judged the sound by ear.
+Nobody has yet judged the sound by ear.
 
 ## What the brief left open
 
