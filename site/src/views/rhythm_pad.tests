@@ -166,6 +166,18 @@ test "a rhythm that's built again after Undo or another tune still has the tempo
   expect tab.value("Tempo") == "240"
 }
 
+test "a tempo from before the taps, or one that was undone, doesn't replace theirs" {
+  tab = open_tab("/")
+  tab.type("Tempo", "100")
+  tap_out(tab, "x.xx")
+  tab.click("Build the shortest chain")
+  expect tab.value("Tempo") == "240"
+  if each(false, true) { tab.type("Tempo", "500") }
+  tab.click("Undo")
+  tab.click("Build the shortest chain")
+  expect tab.value("Tempo") == "240"
+}
+
 type Move = tap | slide | undo | redo | tune | step | string
 
 test "whatever comes between builds, a rhythm's tempo is one that the player gave it" {
