@@ -29,18 +29,23 @@ These are proved, for every chain of 1 to 16 people and every rhythm of 1 to 16 
 | A built chain reproduces every entered step. | Its last person plays each hit and rest in order, and no chain of fewer people could. If it's made to repeat, it's then back at its start, and it's the shortest chain that is. Of those that are equally short, it has a tied last person if any has, and then the fewest strings. There's always an answer. | It starts from the steps, and not from the taps. | rhythm.stet |
 | The band plays that rhythm. | With the band that's built for it, the woodblock has a note on each hit, and no instrument has one in a rest. | That the button opens this chain and band at the first step, and that the notes reach the speaker, is tested. | arranging.stet |
 | An instrument follows its pegs. | It has one note on a beat just when its choice of hands squeeze and it isn't muted, and otherwise none. The note is in its range. | Which note a bell picks is tested. | band.stet |
-| A page that was held up doesn't rush. | Each beat is set to be heard at least a whole beat after the one before, and never in the past. A timer that's up to 60 ms late doesn't move it. | It covers the first million hours of playing. That the page waits and strikes at those times is tested. | metronome.stet |
+| A page that was held up doesn't rush. | Each beat is set to be heard at least a whole beat after the one before, and never in the past. A timer that's up to 60 ms late doesn't move it, and the music comes straight back after a longer hold-up. | Play and Rewind start the count afresh, and it covers the million hours after that. That the page waits and strikes at those times is tested. | metronome.stet |
 
 No proof covers what's drawn, or the sound itself. These are only tested:
 
 - That the page shows what those functions return, and that its controls, Undo, links and saving work. Walks of random moves compare the stage, the report and Undo with a slow model. Others check that two tabs don't lose a saved song, and that a rhythm keeps its tempo. test/copy_link.mjs tries a browser that refuses the clipboard.
-- Turning taps into steps. That's a guess at your beat, and uneven tapping can fool it, so the steps are shown for you to correct.
+- Turning taps into steps. That's a guess at your beat, so the steps are shown for you to correct. Uneven tapping can fool it, and so can exact tapping of a fast rhythm that has only long gaps: at 400 beats a minute, `x...x....x` is read as three even hits.
 - That the page makes sound. test/sound.mjs opens the built page in Chromium, and measures what reaches a real AudioContext's output.
 - How it sounds. The same script has Chromium render the sound on a clock of its own. Each instrument reaches both ears, each bell's notes in the Sunny scale are within a tenth of a semitone, and the whole band on every beat at the fastest tempo doesn't clip. Notes keep their times through a late timer, a hold-up, and a simulated slow start or suspension of the sound. The other scales are checked by their notes' names.
 
-The limits on a row's size, a rhythm's length and the tempo are in their types, and are checked at run time wherever they aren't proved. A link or a saved song is checked as it's read.
+The limits on a row's size, a rhythm's length and the tempo are in their types, and are checked at run time wherever they aren't proved. A link or a saved song is refused if it's cut short or a size, tempo or choice is out of range, but a wrong digit may just give another song.
 
 Nobody has yet judged the sound by ear.
+
+## Questions for the owner
+
+- **Should a rhythm that's being entered be kept?** A tap after a pause, Clear or a reload wipes it, even if it was entered by hand, and Undo only covers the song. It could be saved, and have an Undo of its own.
+- **Should there be room for more than one saved song?** Tunes, Surprise me and a built chain each replace the saved song at once. Undo brings it back, but not after a reload. The page could keep a list of songs, or leave a tune unsaved until it's changed.
 
 ## What the brief left open
 
