@@ -172,8 +172,13 @@ test "a tempo from before the taps, or one that was undone, doesn't replace thei
   tap_out(tab, "x.xx")
   tab.click("Build the shortest chain")
   expect tab.value("Tempo") == "240"
-  if each(false, true) { tab.type("Tempo", "500") }
+  if each(false, true) {
+    tab.type("Tempo", "500")
+    tab.click("Undo")
+  }
+
   tab.click("Undo")
+  expect tab.value("Tempo") == "100"
   tab.click("Build the shortest chain")
   expect tab.value("Tempo") == "240"
 }
