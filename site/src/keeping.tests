@@ -1,6 +1,6 @@
 import random
 import test_tabs { BrowserTab, css, open_tab, wait }
-import ./reading { hands, text_of, tied }
+import ./reading { hands, song_in, text_of, tied }
 import ./sound/listening { FakeSpeaker }
 import ./sound/speaker { Speaker }
 
@@ -121,11 +121,6 @@ fn make(move: Move, tab: BrowserTab, edit dice: random.Rng) {
     :undo => tab.press("ctrl+z")
     :redo => tab.press("ctrl+shift+z")
   }
-}
-
-fn song_in(tab: BrowserTab) -> Text? {
-  tab.click("Copy link")
-  (try tab.copied()).cut('=').1
 }
 
 test "whatever two tabs do, a saved song is replaced only where it was open or is offered back"

@@ -11,4 +11,16 @@ pub fn hands(tab: BrowserTab) -> Text {
 // The numbers of the people who have a string, as in "3 7".
 pub fn tied(tab: BrowserTab) -> Text { text_of(tab, ".knot[aria-pressed=true]") }
 
+// The steps on the pad, as in "x..x".
+pub fn draft(tab: BrowserTab) -> Text {
+  hits = tab.texts(css(".step[aria-pressed=true]"))
+  sketch_of(List.filled_by(tab.count(css(".step.entered")), at => hits.has("{at + 1}")))
+}
+
+// The code of the song that's open, as Copy link gives it.
+pub fn song_in(tab: BrowserTab) -> Text? {
+  tab.click("Copy link")
+  (try tab.copied()).cut('=').1
+}
+
 pub fn text_of(tab: BrowserTab, selector: Str) -> Text { tab.texts(css(selector)).join(" ") }

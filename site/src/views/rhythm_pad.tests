@@ -1,23 +1,12 @@
 import random
 import test_tabs { BrowserTab, css, open_tab, wait }
-import ../reading { hands, text_of, tied }
+import ../playing { tap_out }
+import ../reading { draft, hands, text_of, tied }
 import ../rules/sketches { marks, sketch_of }
 import ../sound/listening { FakeSpeaker, heard }
 import ../sound/speaker { Speaker }
 
 with test_tabs, Speaker = FakeSpeaker {}
-
-fn draft(tab: BrowserTab) -> Text {
-  size = tab.count(css(".step.entered"))
-  sketch_of(List.filled_by(size, at => tab.attribute("Step {at + 1}", "aria-pressed") == "true"))
-}
-
-fn tap_out(tab: BrowserTab, sketch: Str) {
-  for is_hit in marks(sketch) {
-    if is_hit { tab.click("Tap") }
-    wait(250ms)
-  }
-}
 
 // Builds the chain, and says which of the next quarter seconds began with a sound.
 fn build_and_listen(tab: BrowserTab, beats: Size) -> Text {

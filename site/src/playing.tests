@@ -1,0 +1,18 @@
+// Helpers that use the page as a player would.
+import test_tabs { BrowserTab, wait }
+import ./rules/sketches { marks }
+
+// Taps a rhythm such as "x..x" on the pad, at 240 beats a minute.
+pub fn tap_out(tab: BrowserTab, sketch: Str) {
+  for is_hit in marks(sketch) {
+    if is_hit { tab.click("Tap") }
+    wait(250ms)
+  }
+}
+
+// Enters a rhythm by hand, on an empty pad.
+pub fn enter(tab: BrowserTab, sketch: Str) {
+  for step, is_hit in marks(sketch) {
+    tab.click(if is_hit { "Step {step + 1}" } else { "Add a rest" })
+  }
+}
