@@ -1,6 +1,7 @@
-import test_tabs { open_tab, wait }
+import random
+import test_tabs { BrowserTab, open_tab, wait }
 import ./playing { enter, tap_out }
-import ./reading { draft, text_of, tied }
+import ./reading { draft, song_in, text_of, tied }
 import ./sound/listening { FakeSpeaker }
 import ./sound/speaker { Speaker }
 
@@ -33,4 +34,163 @@ test "changes to the rhythm and the song are undone in order, and the music play
   expect draft(tab) == "x" and tied(tab) == "3 7"
   tab.click("Undo")
   expect draft(tab) == "" and tab.is_disabled("Undo")
+}
+
+// A slow model of the rhythm and the history, which shares no code with the page. It knows a song
+// only by its link.
+data Pad { steps: Text = "", tempo: Int? = none, repeats: Bool = false }
+type Replaced = song(Text?) | rhythm(Pad)
+
+data Model {
+  song: Text?,
+  pad: Pad = Pad {},
+  past: List<Replaced> = [],
+  future: List<Replaced> = [],
+  is_sliding: Bool = false,
+}
+
+type Move =
+  | tap
+  | run
+  | step
+  | rest
+  | remove
+  | clear
+  | example
+  | switch
+  | string
+  | surprise
+  | slide
+  | build
+  | undo
+  | redo
+
+fn Model.record(edit self, replaced: Replaced) {
+  @past.push(replaced)
+  @future.clear()
+  @is_sliding = false
+}
+
+fn Model.change_pad(edit self, alter: fn(edit Pad)) {
+  before = copy @pad
+  alter(edit @pad)
+  if @pad != before { @record(:rhythm(before)) }
+}
+
+fn Model.follow_song(edit self, tab: BrowserTab) {
+  before = replace(edit @song, song_in(tab))
+  if @song != before { @record(:song(before)) }
+}
+
+// Puts back what was replaced, and returns what had taken its place.
+fn Model.put_back(edit self, replaced: Replaced) -> Replaced {
+  @is_sliding = false
+  match replaced {
+    :song(song) => :song(replace(edit @song, song))
+    :rhythm(pad) => :rhythm(replace(edit @pad, pad))
+  }
+}
+
+// Makes the move both here and on the page.
+fn Model.make(edit self, move: Move, tab: BrowserTab, edit dice: random.Rng) {
+  size = @pad.steps.size
+  match move {
+    :tap => {
+      tab.click("Tap")
+      wait(3s)
+      @change_pad(pad => pad = Pad { ..pad, steps: "x", tempo: none })
+    }
+    :run => {
+      tempo = 200 + 100 * dice.below(2)
+      for _ in 0..3 {
+        tab.press("t")
+        wait(1m / tempo)
+      }
+
+      wait(3s)
+      @record(:rhythm(@pad))
+      @pad = Pad { ..@pad, steps: "xxx", tempo }
+    }
+    :step => {
+      at = dice.below(6)
+      tab.click("Step {at + 1}")
+      @change_pad(pad => {
+        steps = pad.steps.pad_end(at + 1, '.')
+        pad.steps = "{steps[..at]}{if steps[at] == 'x' { "." } else { "x" }}{steps[at + 1..]}"
+      })
+    }
+    :rest => if size < 16 {
+      tab.click("Add a rest")
+      @change_pad(pad => pad.steps += ".")
+    }
+    :remove => if size > 0 {
+      tab.click("Remove the last step")
+      @change_pad(pad => pad.steps.truncate(size - 1))
+    }
+    :clear => if size > 0 {
+      tab.click("Clear")
+      @change_pad(pad => pad = Pad { repeats: pad.repeats })
+    }
+    :example => {
+      @make(:clear, tab, edit dice)
+      tab.click("Shave and a Haircut")
+      @change_pad(pad => pad = Pad { ..pad, steps: "x.xxx.x...x.x.", tempo: 320 })
+    }
+    :switch => {
+      tab.click("Make them repeat it")
+      @change_pad(pad => pad.repeats = not pad.repeats)
+    }
+    :string | :surprise => {
+      tab.click(if move == :string { "String from person 1" } else { "Surprise me" })
+      @follow_song(tab)
+    }
+    :slide => {
+      tab.type("Tempo", "{(tab.value("Tempo").to_int() else panic("it's a number")) + 1}")
+      if @is_sliding { @song = song_in(tab) } else { @follow_song(tab) }
+      @is_sliding = true
+    }
+    :build => if size > 0 {
+      expected = @pad.tempo.map(tempo => "{tempo}") else tab.value("Tempo")
+      tab.click("Build the shortest chain")
+      expect tab.value("Tempo") == expected
+      @follow_song(tab)
+    }
+    :undo => if @past.pop() is some(replaced) {
+      tab.click("Undo")
+      undone = @put_back(replaced)
+      @future.push(undone)
+    }
+    :redo => if @future.pop() is some(replaced) {
+      tab.click("Redo")
+      redone = @put_back(replaced)
+      @past.push(redone)
+    }
+  }
+}
+
+fn Model.check(self, tab: BrowserTab) {
+  expect draft(tab) == @pad.steps and tab.is_checked("Make them repeat it") == @pad.repeats
+  expect song_in(tab) == @song
+  expect tab.is_disabled("Undo") == @past.is_empty()
+  expect tab.is_disabled("Redo") == @future.is_empty()
+}
+
+test "any changes to the rhythm and the song are undone one at a time, and neither moves the other" {
+  set_time_limit(120s)
+
+  // How the slider sways a build is left to rhythm_pad.tests, so a walk has only one of the two.
+  (seed, left_out) = each((0, Move.slide), (1, Move.slide), (2, Move.build), (3, Move.build))
+  moves = Move.all.filter(move => move != left_out) + [:undo, :undo, :undo, :redo]
+  var dice = random.new(seed)
+  tab = open_tab("/")
+  var model = Model { song: song_in(tab) }
+  for _ in 0..40 {
+    model.make(moves[dice.below(moves.size)], tab, edit dice)
+    model.check(tab)
+  }
+
+  while not model.past.is_empty() {
+    model.make(:undo, tab, edit dice)
+    model.check(tab)
+  }
 }
