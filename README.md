@@ -44,8 +44,20 @@ Nobody has yet judged the sound by ear.
 
 ## Questions for the owner
 
-- **Should a rhythm that's being entered be kept?** A tap after a pause, Clear or a reload wipes it, even if it was entered by hand, and Undo only covers the song. It could be saved, and have an Undo of its own.
 - **Should there be room for more than one saved song?** Tunes, Surprise me and a built chain each replace the saved song at once. Undo brings it back, but not after a reload. The page could keep a list of songs, or leave a tune unsaved until it's changed.
+
+## Keeping a player's work
+
+These must always hold:
+
+- While the page is open, Undo can bring back any rhythm that a press replaced.
+- Undoing a change to the rhythm never changes the song, and undoing a change to the song never changes the rhythm.
+
+**Undo and Redo** cover the rhythm and the song, in the order that they were changed, with no limit.
+
+- Each of these is one change to the rhythm: a whole run of taps, pressing a step, adding a rest, removing a step, Clear, Shave and a Haircut, and the repeat switch. A press that changes nothing isn't one. If the song or the switch is changed in the middle of a run, the run goes on, and its later taps are another change.
+- Undoing one restores the rhythm's steps, tempo and switch, and leaves the song and its playing alone. The next tap starts a new run. Undoing a build leaves the rhythm as it is, tempo included.
+- A new change drops whatever could have been redone.
 
 ## What the brief left open
 
@@ -60,6 +72,6 @@ Nobody has yet judged the sound by ear.
 
 ## The code
 
-In site/src, rules/ has the plain functions and their claims, sound/ the synthesis, and views/ the markup and styles. studio.stet has the song and plays it, tapping.stet has the rhythm that's being entered, and keeping.stet saves and shares.
+In site/src, rules/ has the plain functions and their claims, sound/ the synthesis, and views/ the markup and styles. studio.stet has the song and plays it, tapping.stet has the rhythm that's being entered, undoing.stet has the history of both, and keeping.stet saves and shares.
 
 It uses Stet's look, icons, menus, dialog, toasts, tooltips, shortcuts and undo. The pegboard doesn't use extra/data_table, because its columns have to line up under the people, and it has nothing to sort or filter.

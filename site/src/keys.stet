@@ -2,6 +2,7 @@
 import widgets/shortcuts { Command }
 import ./studio
 import ./tapping
+import ./undoing
 
 pub type Shortcut = play | step | rewind | tap | undo | redo
 
@@ -24,7 +25,7 @@ pub fn press(key: KeyEvent) {
     :step => studio.step()
     :rewind => studio.rewind()
     :tap => tapping.tap(key.time_stamp)
-    :undo => studio.undo_change()
-    :redo => studio.redo_change()
+    :undo => undoing.undo_change()
+    :redo => undoing.redo_change()
   }
 }

@@ -1,5 +1,4 @@
 // The song that's open, and the playing of it.
-import extra/undo
 import widgets/toasts
 import ./keeping
 import ./rules/band { Instrument, Part, Trigger, notes_for }
@@ -10,19 +9,16 @@ import ./rules/metronome { Metronome }
 import ./rules/performance { Performance }
 import ./rules/song { Scale, Song, Tempo }
 import ./sound/speaker { Speaker }
+import ./undoing
 
 const longest_wait_for_sound = 3s
 
 var performance = Performance(keeping.opening_song())
 pub var is_playing = false
-pub var history = undo.History<Song>.new()
 
 // Whether the beat that's showing has still to be sounded.
 var is_cued = true
 var rewind_count = 0
-
-// Whether the latest change was to the tempo.
-var is_sliding = false
 
 // Where the player last put the tempo's slider, since a song was opened.
 var slid_to: Tempo? = none
@@ -141,22 +137,20 @@ pub fn set_scale(scale: Scale) { change_to(Song { ..@song, scale }) }
 // A slider passes through many values, and one Undo takes them all back.
 pub fn set_tempo(tempo: Tempo) {
   if tempo == @song.tempo { return }
-  if not @is_sliding { @history.record(@song) }
+  undoing.record(:song(:slide))
   adopt(Song { ..@song, tempo })
-  @is_sliding = true
   @slid_to = tempo
 }
 
 fn change_to(changed: Song) {
   if changed == @song { return }
-  @history.record(@song)
+  undoing.record(:song(:press))
   adopt(changed)
 }
 
 fn adopt(changed: Song) {
   was_open = copy @song
   @performance.set_song(changed)
-  @is_sliding = false
 
   // After a friend's link or a change in another tab, the saved song isn't one that Undo has.
   if keeping.save(changed) is some(replaced) and replaced != was_open { offer_back(replaced) }
@@ -174,17 +168,8 @@ action offer_back(replaced: Song) {
   }
 }
 
-pub fn undo_change() {
-  var earlier = copy @song
-  if @history.undo(edit earlier) { follow_history(earlier) }
-}
-
-pub fn redo_change() {
-  var later = copy @song
-  if @history.redo(edit later) { follow_history(later) }
-}
-
-fn follow_history(restored: Song) {
+// Puts back a song for Undo or Redo.
+pub fn restore(restored: Song) {
   is_another_chain = restored.chain != @song.chain
   adopt(restored)
   if is_another_chain { rewind() }

@@ -1,23 +1,31 @@
 // The rhythm that the player is entering, and the chain that would play it.
 import ./rules/arranging { Arrangement, arrange }
 import ./rules/chain { Chain }
+import ./rules/draft { Draft, empty_draft }
 import ./rules/rhythm { Ending, Rhythm, max_steps }
 import ./rules/song { Song }
-import ./rules/taps { Taps, Transcript }
+import ./rules/taps { Taps }
 import ./sound/speaker { Speaker }
 import ./studio
+import ./undoing { RhythmChange }
 
 data Built { chain: Chain, steps: List<Bool> }
 
-pub var draft = Transcript { steps: [] }
-pub var ending = Ending.wander
+// What Undo has to put back for the next build to be as it would have been.
+pub data Entry { draft: Draft, is_tempo_new: Bool }
+
+pub var draft = empty_draft
 var taps = Taps()
+
+// Whether the run had taps that didn't fit.
+pub var is_cut_short = false
 var built: Built? = none
 
 // Whether the draft's tempo is newer than the last build.
 var is_tempo_new = false
 
-pub live found = Rhythm.of(@draft.steps).map(rhythm => arrange(rhythm, @ending))
+pub live entry = Entry { draft: @draft, is_tempo_new: @is_tempo_new }
+pub live found = Rhythm.of(@draft.steps).map(rhythm => arrange(rhythm, @draft.ending))
 
 // The rhythm that the chain on the stage was built from. It's empty once that chain is changed.
 pub live staged_steps: List<Bool> = if @built is some(built) and built.chain == studio.start {
@@ -39,39 +47,58 @@ pub fn tap(time_ms: F64) {
   studio.pause()
   Speaker.wake()
   Speaker.strike(:woodblock, 0, 0s)
-  @draft = @taps.add(time_ms)
+  heard = @taps.add(time_ms)
+  change_to(Draft { ..@draft, steps: heard.steps, tempo: heard.tempo }, by: :run(@taps.began_ms))
+  @is_cut_short = heard.is_cut_short
   @is_tempo_new = true
 }
 
 // A step past the end lengthens the rhythm, with rests up to it.
 pub fn toggle_step(step: Size) {
   stop_tapping()
-  while @draft.steps.size <= step { @draft.steps.push(false) }
-  @draft.steps[step] = not @draft.steps[step]
+  var steps: List<Bool> = @draft.steps
+  while steps.size <= step { steps.push(false) }
+  steps[step] = not steps[step]
+  change_to(Draft { ..@draft, steps })
 }
 
 pub fn add_rest() {
   stop_tapping()
-  if @draft.steps.size < max_steps { @draft.steps.push(false) }
+  if @draft.steps.size < max_steps { change_to(Draft { ..@draft, steps: @draft.steps + [false] }) }
 }
 
 pub fn remove_step() {
   stop_tapping()
-  _ = @draft.steps.pop()
+  var steps: List<Bool> = @draft.steps
+  _ = steps.pop()
+  change_to(Draft { ..@draft, steps })
 }
 
 pub fn clear() {
   stop_tapping()
-  @draft = Transcript { steps: [] }
+  change_to(Draft { ..@draft, steps: [], tempo: none })
 }
 
 pub fn enter_example() {
   stop_tapping()
-  @draft = Transcript { steps: "x.xxx.x...x.x.".bytes.map(mark => mark == 'x'), tempo: 320 }
+  change_to(Draft { ..@draft, steps: "x.xxx.x...x.x.".bytes.map(mark => mark == 'x'), tempo: 320 })
   @is_tempo_new = true
 }
 
-pub fn set_ending(choice: Ending) { @ending = choice }
+pub fn set_ending(ending: Ending) { change_to(Draft { ..@draft, ending }) }
+
+fn change_to(changed: Draft, by: RhythmChange = :press) {
+  if changed == @draft { return }
+  undoing.record(:rhythm(by))
+  @draft = changed
+}
+
+// Puts back a rhythm for Undo or Redo.
+pub fn restore(restored: Entry) {
+  stop_tapping()
+  @draft = restored.draft
+  @is_tempo_new = restored.is_tempo_new
+}
 
 pub fn build() {
   Arrangement { chain, band } = @found else return
@@ -88,5 +115,5 @@ pub fn build() {
 // The next tap will start a new rhythm.
 fn stop_tapping() {
   @taps = Taps()
-  @draft.is_cut_short = false
+  @is_cut_short = false
 }

@@ -2,7 +2,7 @@ import random
 import test_tabs { BrowserTab, open_tab, wait }
 import ./playing { enter, tap_out }
 import ./reading { draft, song_in, text_of, tied }
-import ./sound/listening { FakeSpeaker }
+import ./sound/listening { FakeSpeaker, heard }
 import ./sound/speaker { Speaker }
 
 with test_tabs, Speaker = FakeSpeaker {}
@@ -34,6 +34,90 @@ test "changes to the rhythm and the song are undone in order, and the music play
   expect draft(tab) == "x" and tied(tab) == "3 7"
   tab.click("Undo")
   expect draft(tab) == "" and tab.is_disabled("Undo")
+}
+
+test "Undo of a change to the rhythm doesn't disturb what's heard" {
+  tab = open_tab("/")
+  tab.type("Tempo", "60")
+  for button in ["Step 1", "Play"] { tab.click(button) }
+  wait(1500ms)
+  so_far = heard()
+  for button in ["Undo", "Redo"] { tab.click(button) }
+  wait(400ms)
+  expect heard() == so_far
+  wait(200ms)
+  expect heard() == so_far + ["handbell 4", "woodblock"]
+}
+
+test "the tap after an Undo or a Redo starts a new run, which can be undone too" {
+  tab = open_tab("/")
+  enter(tab, ".x")
+  tap_out(tab, "xxx")
+  (keys, restored) = each((List.filled(1, "ctrl+z"), ".x"), (["ctrl+z", "ctrl+shift+z"], "xxx"))
+  for key in keys { tab.press(key) }
+  tap_out(tab, "x")
+  expect draft(tab) == "x" and tab.is_disabled("Redo")
+  tab.click("Undo")
+  expect draft(tab) == restored
+}
+
+test "a tap that changes nothing isn't a change, but the rest of its run is" {
+  tab = open_tab("/")
+  tap_out(tab, "x.........")
+  for button in ["Step 2", "Undo"] { tab.click(button) }
+  tap_out(tab, "x.........")
+  expect tab.is_enabled("Redo")
+  tap_out(tab, "xxx")
+  tab.click("Undo")
+  expect draft(tab) == "x"
+  tab.click("Undo")
+  expect draft(tab) == "" and tab.is_disabled("Undo")
+}
+
+test "a change in the middle of a run of taps is undone in its turn" {
+  tab = open_tab("/")
+  tap_out(tab, "xx")
+  tab.click(each("String from person 1", "Make them repeat it"))
+  tap_out(tab, "xx")
+  expect draft(tab) == "xxxx"
+  tab.click("Undo")
+  expect draft(tab) == "xx" and (tied(tab) == "1 3 7" or tab.is_checked("Make them repeat it"))
+  tab.click("Undo")
+  expect draft(tab) == "xx" and tied(tab) == "3 7" and not tab.is_checked("Make them repeat it")
+  tab.click("Undo")
+  expect draft(tab) == "" and tab.is_disabled("Undo")
+}
+
+test "a change to the rhythm parts two moves of the slider" {
+  tab = open_tab("/")
+  tab.type("Tempo", "100")
+  tab.click("Step 1")
+  tab.type("Tempo", "300")
+  tab.click("Undo")
+  expect tab.value("Tempo") == "100" and draft(tab) == "x"
+}
+
+test "undoing a build leaves the rhythm with the tempo that the build gave it" {
+  tab = open_tab("/")
+  tap_out(tab, "x.xx")
+  tab.click("Build the shortest chain")
+  tab.type("Tempo", "100")
+  tab.click("Build the shortest chain")
+  for _ in 0..2 { tab.click("Undo") }
+  expect tab.value("Tempo") == "220" and draft(tab) == "x.xx"
+  tab.click("Build the shortest chain")
+  expect tab.value("Tempo") == "100"
+}
+
+test "a stray tap that's undone makes no difference to the next build's tempo" {
+  (was_built, tempo) = each((false, "240"), (true, "100"))
+  tab = open_tab("/")
+  tap_out(tab, "x.xx.........")
+  if was_built { tab.click("Build the shortest chain") }
+  tab.type("Tempo", "100")
+  for key in ["t", "ctrl+z"] { tab.press(key) }
+  tab.click("Build the shortest chain")
+  expect tab.value("Tempo") == tempo
 }
 
 // A slow model of the rhythm and the history, which shares no code with the page. It knows a song

@@ -8,7 +8,8 @@ const longest_gap_ms = 2000.0
 // Taps that are closer than this are two fingers landing together.
 const shortest_gap_ms = 50.0
 
-pub type Taps { gaps_ms: List<F64> = [], latest_ms: F64? = none }
+// A run of taps. The time when it began tells it from any other.
+pub type Taps { pub readonly began_ms: F64 = 0.0, gaps_ms: List<F64> = [], latest_ms: F64? = none }
 
 // One tap has no tempo. `is_cut_short` says that there were taps after the last step.
 pub data Transcript { steps: List<Bool>, tempo: Tempo? = none, is_cut_short: Bool = false }
@@ -23,6 +24,7 @@ pub fn Taps.add(edit self, time_ms: F64) -> Transcript {
     if gap < shortest_gap_ms { return transcribe(@gaps_ms) }
     if @gaps_ms.size < max_steps { @gaps_ms.push(gap) }
   } else {
+    @began_ms = time_ms
     @gaps_ms.clear()
   }
 

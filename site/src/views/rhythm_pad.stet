@@ -16,7 +16,7 @@ pub view RhythmPad() {
       <input
         type="checkbox"
         role="switch"
-        checked={tapping.ending == :repeat}
+        checked={tapping.draft.ending == :repeat}
         on.change={tapping.set_ending(if checked { :repeat } else { :wander })}
       />
       "Make them repeat it"
@@ -62,7 +62,7 @@ view Pad() {
   >
     <strong>"Tap here"</strong>
     <small>
-      if tapping.draft.is_cut_short {
+      if tapping.is_cut_short {
         "Only the first {max_steps} steps were kept."
       } else if tapping.draft.steps.is_empty() {
         "or on the T key"

@@ -1,7 +1,7 @@
 import random
 import test_tabs { BrowserTab, css, open_tab, wait }
 import ../playing { tap_out }
-import ../reading { draft, hands, text_of, tied }
+import ../reading { draft, hands, song_in, text_of, tied }
 import ../rules/sketches { marks, sketch_of }
 import ../sound/listening { FakeSpeaker, heard }
 import ../sound/speaker { Speaker }
@@ -174,6 +174,14 @@ test "a tempo from before the taps, or one that was undone, doesn't replace thei
 
 type Move = tap | slide | undo | redo | tune | step | string
 
+// Presses Undo or Redo if it can, and says whether that was for a change to the rhythm.
+fn moves_rhythm(tab: BrowserTab, button: Str) -> Bool {
+  if tab.is_disabled(button) { return false }
+  before = song_in(tab)
+  tab.click(button)
+  song_in(tab) == before
+}
+
 test "whatever comes between builds, a rhythm's tempo is one that the player gave it" {
   set_time_limit(120s)
   var dice = random.new(each(0..3))
@@ -182,6 +190,9 @@ test "whatever comes between builds, a rhythm's tempo is one that the player gav
 
   // The tempo that the rhythm came with, and each that the slider has been put at since.
   var given: List<Text> = ["320"]
+
+  // The same, for each rhythm that Undo or Redo would bring back.
+  var past = List<List<Text>>(), future = List<List<Text>>()
   for _ in 0..12 {
     tab.click("Build the shortest chain")
     expect given.has(tab.value("Tempo"))
@@ -194,17 +205,29 @@ test "whatever comes between builds, a rhythm's tempo is one that the player gav
           tab.press("t")
           wait(1m / tempo)
           tab.press("t")
-          given = ["{tempo}"]
+          past.push(replace(edit given, ["{tempo}"]))
         }
         :slide => {
           tempo = "{401 + dice.below(200)}"
           tab.type("Tempo", tempo)
           given.push(tempo)
         }
-        :undo => tab.press("ctrl+z")
-        :redo => tab.press("ctrl+shift+z")
+        :undo => if moves_rhythm(tab, "Undo") {
+          // Shave and a Haircut has to stay, or there would be nothing to build.
+          if past.pop() is some(earlier) {
+            future.push(replace(edit given, earlier))
+          } else {
+            tab.click("Redo")
+          }
+        }
+        :redo => if moves_rhythm(tab, "Redo") {
+          past.push(replace(edit given, future.pop() else panic("it was undone")))
+        }
         :tune => for button in ["Tunes", "Temple Rain", "Pause"] { tab.click(button) }
-        :step => tab.click("Step 3")
+        :step => {
+          tab.click("Step 3")
+          past.push(given)
+        }
         :string => tab.click("String from person 1")
       }
     }

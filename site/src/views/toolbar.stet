@@ -1,10 +1,11 @@
-// The buttons that act on the whole song.
+// The buttons that act on the whole song, and Undo and Redo.
 import icons { Icon }
 import widgets/menus
 import ../keeping
 import ../rules/arranging { random_song }
 import ../rules/tunes
 import ../studio
+import ../undoing
 import ./help { Help }
 import ./icon_button { IconButton }
 
@@ -29,14 +30,14 @@ pub view Toolbar() {
     <IconButton
       label="Undo"
       icon={icons.undo_2}
-      disabled={not studio.history.can_undo()}
-      on.click={studio.undo_change()}
+      disabled={not undoing.can_undo}
+      on.click={undoing.undo_change()}
     />
     <IconButton
       label="Redo"
       icon={icons.redo_2}
-      disabled={not studio.history.can_redo()}
-      on.click={studio.redo_change()}
+      disabled={not undoing.can_redo}
+      on.click={undoing.redo_change()}
     />
     <IconButton
       label="How it works"

@@ -1,5 +1,5 @@
 import test_tabs { open_tab }
-import ../reading { hands, text_of, tied }
+import ../reading { draft, hands, text_of, tied }
 import ../sound/listening { FakeSpeaker }
 import ../sound/speaker { Speaker }
 
@@ -31,8 +31,10 @@ test "Undo brings back the song that a built chain replaced, and Redo replaces i
   tab.click("Build the shortest chain")
   tab.click("Undo")
   expect hands(tab) == "x..xx.." and text_of(tab, ".length") == "127 beats"
-  expect text_of(tab, ".handbell .peg.lit") == "1 4" and tab.is_disabled("Undo")
-  tab.click("Redo")
+  expect text_of(tab, ".handbell .peg.lit") == "1 4" and draft(tab) == "..x"
+  tab.click("Undo")
+  expect draft(tab) == "" and tab.is_disabled("Undo")
+  for _ in 0..2 { tab.click("Redo") }
   expect hands(tab) == "x.." and text_of(tab, ".length") == "3 beats"
 }
 
