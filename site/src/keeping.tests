@@ -1,6 +1,7 @@
 import random
 import test_tabs { BrowserTab, css, open_tab, wait }
-import ./reading { hands, song_in, text_of, tied }
+import ./playing { enter, tap_out }
+import ./reading { draft, hands, song_in, text_of, tied }
 import ./sound/listening { FakeSpeaker }
 import ./sound/speaker { Speaker }
 
@@ -141,4 +142,28 @@ test "whatever two tabs do, a saved song is replaced only where it was open or i
     tab.click("Undo")
     expect song_in(tab) == saved
   }
+}
+
+test "a rhythm and its switch outlast a reload, and so does Clear" {
+  tab = open_tab("/")
+  enter(tab, "x..x..x...x.x...")
+  tab.click("Make them repeat it")
+  tab.reload()
+  expect draft(tab) == "x..x..x...x.x..." and tab.is_checked("Make them repeat it")
+  expect text_of(tab, ".finding")
+    == "That takes 16 people and 1 string. Their chain loops every 16 beats."
+  tab.click("Clear")
+  tab.reload()
+  expect tab.is_visible("0 steps")
+}
+
+test "a rhythm that Undo brought back has the tempo of its taps after a reload"
+    with test_tabs, Speaker = FakeSpeaker {} {
+  tab = open_tab("/")
+  tap_out(tab, "xx.x")
+  for button in ["Clear", "Undo"] { tab.click(button) }
+  tab.reload()
+  tab.click("Build the shortest chain")
+  expect tab.is_visible("2 people") and tied(tab) == "1 2"
+  expect tab.value("Tempo") == "240" and text_of(tab, ".length") == "3 beats"
 }
