@@ -167,3 +167,42 @@ test "a rhythm that Undo brought back has the tempo of its taps after a reload"
   expect tab.is_visible("2 people") and tied(tab) == "1 2"
   expect tab.value("Tempo") == "240" and text_of(tab, ".length") == "3 beats"
 }
+
+// All that a tab's rhythm shows, which is everything but its tempo.
+fn rhythm_in(tab: BrowserTab) -> (Text, Bool) {
+  (draft(tab), tab.is_checked("Make them repeat it"))
+}
+
+test "whatever two tabs do, a fresh visit shows the rhythm that was last changed"
+    with test_tabs, Speaker = FakeSpeaker {} {
+  set_time_limit(120s)
+  var dice = random.new(each(0..3))
+  tabs = [open_tab("/"), open_tab(link)]
+  visitor = open_tab("/")
+  buttons = [
+    "Step 2",
+    "Step 5",
+    "Add a rest",
+    "Remove the last step",
+    "Clear",
+    "Make them repeat it",
+    "Build the shortest chain",
+    "String from person 1",
+    "Surprise me",
+    "Undo",
+    "Undo",
+    "Redo",
+  ]
+
+  var latest = rhythm_in(visitor)
+  for _ in 0..25 {
+    tab = tabs[dice.below(2)]
+    before = rhythm_in(tab)
+    button = buttons[dice.below(buttons.size)]
+    if dice.below(8) == 0 { tab.press("t") } else if tab.is_enabled(button) { tab.click(button) }
+
+    if rhythm_in(tab) != before { latest = rhythm_in(tab) }
+    visitor.visit(if dice.below(2) == 0 { "/" } else { link })
+    expect rhythm_in(visitor) == latest
+  }
+}
