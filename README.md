@@ -59,6 +59,12 @@ These must always hold:
 - Undoing one restores the rhythm's steps, tempo and switch, and leaves the song and its playing alone. The next tap starts a new run. Undoing a build leaves the rhythm as it is, tempo included.
 - A new change drops whatever could have been redone.
 
+**The browser keeps the rhythm** that was last changed in any tab, with its tempo and switch, and a reload shows it. Undo doesn't outlast a reload.
+
+- Links carry no rhythm, and opening one leaves yours alone.
+- A saved rhythm that's damaged gives an empty pad, and the song still opens. If the browser won't save a rhythm, the page says so, once until it has saved one again.
+- The first build after a reload takes the rhythm's own tempo, wherever the slider is.
+
 ## What the brief left open
 
 - The last person is the one who plays a tapped rhythm. The first person may have a string of their own, and a chain has at least one person.

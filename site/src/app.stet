@@ -14,8 +14,9 @@ import ./views/transport { Transport }
 
 with Speaker = WebSpeaker {}
 
-// Saving replaces someone's work, so there's just one place that does it.
-claim never uses Storage.set except [keeping.save]
+// Saving replaces someone's work, so there's just one place that does it for the song, and one for
+// the rhythm.
+claim never uses Storage.set except [keeping.save, keeping.save_draft]
 
 view Page() {
   <div class="page" on.keydown={keys.press(event)}>

@@ -1,13 +1,16 @@
-// Keeps the song in this browser, and passes it to others in a link.
+// Keeps the song and the rhythm in this browser, and passes the song to others in a link.
 import browser
+import json
 import router
 import widgets/toasts
+import ./rules/draft { Draft, empty_draft }
 import ./rules/song { Song }
 import ./rules/song_code { decode, encode }
 import ./rules/tunes
 
 // Whether the player has been told that saving is failing.
 var has_warned = false
+var has_warned_of_draft = false
 
 pub fn opening_song() -> Song { linked_song() else saved_song() else tunes.lantern_walk }
 
@@ -51,6 +54,22 @@ fn warn_unsaved() {
     kind: :warning,
     duration: 10s,
   )
+}
+
+pub fn opening_draft() -> Draft { saved_draft() else empty_draft }
+
+fn saved_draft() -> Draft? { json.try_decode<Draft>(try Storage.get(:local, "rhythm")) }
+
+pub fn save_draft(draft: Draft) {
+  // Entering a rhythm never replaces the saved song.
+  claim before Storage.set(_, key, _) { key == "rhythm" }
+
+  is_saved = Storage.set(:local, "rhythm", json.encode(draft))
+  if not is_saved and not @has_warned_of_draft {
+    toasts.show("This browser wouldn't save your rhythm.", kind: :warning, duration: 10s)
+  }
+
+  @has_warned_of_draft = not is_saved
 }
 
 pub action copy_link(song: Song) {

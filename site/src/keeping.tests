@@ -168,6 +168,54 @@ test "a rhythm that Undo brought back has the tempo of its taps after a reload"
   expect tab.value("Tempo") == "240" and text_of(tab, ".length") == "3 beats"
 }
 
+test "a rhythm keeps the tempo that it was last built at, even if the slider moves after a reload"
+    with test_tabs, Speaker = FakeSpeaker {} {
+  tab = open_tab("/")
+  for button in ["Shave and a Haircut", "Build the shortest chain"] { tab.click(button) }
+  tab.type("Tempo", "100")
+  tab.click("Build the shortest chain")
+  tab.reload()
+  tab.type("Tempo", "500")
+  tab.click("Build the shortest chain")
+  expect tab.value("Tempo") == "100"
+}
+
+test "a saved rhythm keeps its meaning, and a damaged one gives an empty pad beside the song" {
+  saved = `{"steps":[true,false],"tempo":90,"ending":"repeat"}`
+  tab = open_tab("/")
+  for button in ["String from person 1", "Step 1"] { tab.click(button) }
+  tab.store(:local, "rhythm", saved)
+  tab.reload()
+  expect rhythm_in(tab) == ("x.", true)
+  for damaged in [
+    "",
+    "nonsense",
+    saved[..saved.size - 1],
+    saved.replace("90", "601"),
+    saved.replace("repeat", "rewind"),
+    saved.replace("true,", "true,".repeat(16)),
+  ] {
+    tab.store(:local, "rhythm", damaged)
+    tab.reload()
+    expect rhythm_in(tab) == ("", false) and tab.is_visible("7 people") and tied(tab) == "1 3 7"
+  }
+}
+
+test "the player is told that their rhythm can't be saved, once until saving works again" {
+  tab = open_tab("/")
+  warning = css("[data-kind=warning]", showing: "This browser wouldn't save your rhythm.")
+  for _ in 0..2 {
+    tab.set_storage_full(true)
+    for step in [1, 2] { tab.click("Step {step}") }
+    expect tab.count(warning) == 1
+    wait(1m)
+    tab.click("Undo")
+    tab.set_storage_full(false)
+    tab.click("Step 3")
+    expect tab.count(warning) == 0
+  }
+}
+
 // All that a tab's rhythm shows, which is everything but its tempo.
 fn rhythm_in(tab: BrowserTab) -> (Text, Bool) {
   (draft(tab), tab.is_checked("Make them repeat it"))

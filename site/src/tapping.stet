@@ -1,7 +1,8 @@
 // The rhythm that the player is entering, and the chain that would play it.
+import ./keeping
 import ./rules/arranging { Arrangement, arrange }
 import ./rules/chain { Chain }
-import ./rules/draft { Draft, empty_draft }
+import ./rules/draft { Draft }
 import ./rules/rhythm { Ending, Rhythm, max_steps }
 import ./rules/song { Song }
 import ./rules/taps { Taps }
@@ -14,7 +15,7 @@ data Built { chain: Chain, steps: List<Bool> }
 // What Undo has to put back for the next build to be as it would have been.
 pub data Entry { draft: Draft, is_tempo_new: Bool }
 
-pub var draft = empty_draft
+pub var draft = keeping.opening_draft()
 var taps = Taps()
 
 // Whether the run had taps that didn't fit.
@@ -22,7 +23,7 @@ pub var is_cut_short = false
 var built: Built? = none
 
 // Whether the draft's tempo is newer than the last build.
-var is_tempo_new = false
+var is_tempo_new = @draft.tempo is not none
 
 pub live entry = Entry { draft: @draft, is_tempo_new: @is_tempo_new }
 pub live found = Rhythm.of(@draft.steps).map(rhythm => arrange(rhythm, @draft.ending))
@@ -90,13 +91,19 @@ pub fn set_ending(ending: Ending) { change_to(Draft { ..@draft, ending }) }
 fn change_to(changed: Draft, by: RhythmChange = :press) {
   if changed == @draft { return }
   undoing.record(:rhythm(by))
+  adopt(changed)
+}
+
+fn adopt(changed: Draft) {
+  if changed == @draft { return }
   @draft = changed
+  keeping.save_draft(changed)
 }
 
 // Puts back a rhythm for Undo or Redo.
 pub fn restore(restored: Entry) {
   stop_tapping()
-  @draft = restored.draft
+  adopt(restored.draft)
   @is_tempo_new = restored.is_tempo_new
 }
 
@@ -104,7 +111,10 @@ pub fn build() {
   Arrangement { chain, band } = @found else return
 
   // If the player has changed the tempo since the last build, this one shouldn't change it back.
-  if studio.is_tempo_chosen and not @is_tempo_new { @draft.tempo = studio.song.tempo }
+  if studio.is_tempo_chosen and not @is_tempo_new {
+    adopt(Draft { ..@draft, tempo: studio.song.tempo })
+  }
+
   @is_tempo_new = false
   tempo = @draft.tempo else studio.song.tempo
   studio.open(Song { ..studio.song, chain, band, tempo })

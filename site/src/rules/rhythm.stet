@@ -3,6 +3,7 @@
 // The rhythm's first steps decide who starts off squeezing, so only the strings have to be searched
 // for. There are few enough ways to tie them to try them all, which also lets us choose among the
 // chains that are equally short.
+import json { Json }
 import ./chain { Chain, later }
 import ./group { Group, Headcount, group_count, max_people }
 
@@ -16,6 +17,7 @@ pub const max_steps = max_people
 
 // After the rhythm, a chain may go wherever its strings lead, or it may have to start again.
 pub type Ending = wander | repeat
+Ending is Json
 
 pub spec fn plays(chain: Chain, rhythm: [Bool], ending: Ending) -> Bool {
   (every beat in 0..rhythm.size {
