@@ -254,3 +254,34 @@ test "whatever two tabs do, a fresh visit shows the rhythm that was last changed
     expect rhythm_in(visitor) == latest
   }
 }
+
+test "listening to a tune and a surprise leaves one's own song saved"
+    with test_tabs, Speaker = FakeSpeaker {} {
+  tab = open_tab("/")
+  for button in ["String from person 1", "Tunes", "Four Friends", "Surprise me", "Undo", "Step 1"] {
+    tab.click(button)
+  }
+
+  tab.reload()
+  expect tab.is_visible("7 people") and tied(tab) == "1 3 7" and draft(tab) == "x"
+}
+
+test "the first change to a tune saves it, and offers back the song that it replaced"
+    with test_tabs, Speaker = FakeSpeaker {} {
+  tab = open_tab("/")
+  for button in ["String from person 1", "Tunes", "Four Friends", "Mute Chime"] {
+    tab.click(button)
+  }
+
+  expect tab.is_visible("This song has replaced the one that was saved in this browser.")
+  if each(true, false) {
+    tab.click("Bring it back")
+    expect tab.is_visible("7 people") and tied(tab) == "1 3 7"
+    tab.reload()
+    expect tab.is_visible("7 people") and tied(tab) == "1 3 7"
+  } else {
+    tab.reload()
+    expect tab.is_visible("4 people") and tied(tab) == "3 4"
+    expect text_of(tab, ".silenced .name") == "Chime"
+  }
+}
