@@ -285,3 +285,61 @@ test "the first change to a tune saves it, and offers back the song that it repl
     expect text_of(tab, ".silenced .name") == "Chime"
   }
 }
+
+// Picks a few tunes and surprises, and goes back and forth among them and the song that was open.
+// The saved song must never change. Returns whether one of them is still open.
+fn only_listen(tab: BrowserTab, edit dice: random.Rng) -> Bool {
+  saved = tab.stored(:local, "song")
+  var depth = 0, deepest = 0
+  for _ in 0..=dice.below(5) {
+    before = song_in(tab)
+    if depth > 0 and dice.below(3) > 0 {
+      tab.click("Undo")
+      depth -= 1
+    } else if depth < deepest and dice.below(2) == 0 {
+      tab.click("Redo")
+      depth += 1
+    } else {
+      if dice.below(2) == 0 {
+        tab.click("Surprise me")
+      } else {
+        for button in ["Tunes", "Four Friends"] { tab.click(button) }
+      }
+
+      if song_in(tab) != before {
+        depth += 1
+        deepest = depth
+      }
+    }
+
+    expect tab.stored(:local, "song") == saved
+  }
+
+  depth > 0
+}
+
+test "whatever two tabs have done, listening saves nothing, and the first change after it does"
+    with test_tabs, Speaker = FakeSpeaker {} {
+  set_time_limit(120s)
+  var dice = random.new(each(0..3))
+  tabs = [open_tab("/"), open_tab(link)]
+  visitor = open_tab("/")
+  for _ in 0..12 {
+    make(Move.all[dice.below(Move.all.size)], tabs[dice.below(2)], edit dice)
+    tab = tabs[dice.below(2)]
+    if not only_listen(tab, edit dice) { continue }
+    if dice.below(2) == 0 {
+      tab.reload()
+      visitor.reload()
+      expect song_in(tab) == song_in(visitor)
+    } else {
+      was_saved = tab.stored(:local, "song")
+      offers = tab.count("Bring it back")
+      make([Move.string, Move.peg, Move.slide, Move.build][dice.below(4)], tab, edit dice)
+      saved = tab.stored(:local, "song")
+      expect saved == song_in(tab)
+      is_replaced = was_saved is not none and was_saved != saved
+      expect tab.count("Bring it back") == offers + (if is_replaced { 1 } else { 0 })
+    }
+  }
+}
