@@ -44,13 +44,14 @@ Nobody has yet judged the sound by ear.
 
 ## Questions for the owner
 
-- **Should there be room for more than one saved song?** Tunes, Surprise me and a built chain each replace the saved song at once. Undo brings it back, but not after a reload. The page could keep a list of songs, or leave a tune unsaved until it's changed.
+- **What should a reload open while a tune is playing, in a browser that won't save?** A fresh visit wouldn't have the player's song, which is then only in the address. The page leaves it there, so the reload opens it. After that reload it counts as a link, and picking a tune takes it out of the address.
 
 ## Keeping a player's work
 
 These must always hold:
 
 - While the page is open, Undo can bring back any rhythm that a press replaced.
+- Only listening never changes what's saved.
 - Undoing a change to the rhythm never changes the song, and undoing a change to the song never changes the rhythm.
 
 **Undo and Redo** cover the rhythm and the song, in the order that they were changed, with no limit.
@@ -65,6 +66,13 @@ These must always hold:
 - A saved rhythm that's damaged gives an empty pad, and the song still opens. If the browser won't save a rhythm, the page says so, once until it has saved one again.
 - The first build after a reload takes the rhythm's own tempo, wherever the slider is.
 
+**The browser keeps one song,** which is the last that was changed in any tab.
+
+- A tune, a surprise or a friend's link leaves the saved song alone until you change something in it. Building a chain counts as a change, and entering a rhythm doesn't. Undo or Redo that lands on such an unchanged song saves nothing, and nor does coming back to your own song after only listening.
+- The first change saves, and a notice offers the replaced song back, until it's dismissed or the page is left. So it does whenever a tab replaces a song that it didn't have open.
+- A reload while an unchanged tune or surprise is open gives what a fresh visit would, and one on an unchanged link gives the link's song. Copy link always shares the song that's open. If the browser won't copy it, it's put in the address, and a reload then opens it as a link.
+- If the browser won't save, the page says so, and keeps your song in its address.
+
 ## What the brief left open
 
 - The last person is the one who plays a tapped rhythm. The first person may have a string of their own, and a chain has at least one person.
@@ -73,7 +81,6 @@ These must always hold:
 - Building a chain also replaces the band's pegs, and takes the tempo of the taps. Building it again keeps a tempo that you've just chosen with the slider. Undo brings the old song back.
 - A chain whose last person has no string may begin with beats that never come back. They're reported as a lead-in, and aren't counted in the loop. The loop is that of the hands, so the music may repeat sooner.
 - Changing the chain makes the hands that are showing its new start. Someone who is removed loses their squeeze and string, but their pegs come back if they do.
-- The browser keeps one song, which is the last that was changed in any tab. A friend's link replaces it only once you change something. If a tab replaces a song that it didn't have open, a notice offers that song back, until it's dismissed or the page is left. If the browser won't save, the page says so, and keeps the song in its address.
 - The music waits up to three seconds for the browser to start its sound, or to bring it back after a phone call, and then goes on in silence until it does. If the sound was suspended, the note of a tap or of **One beat** waits only 100 ms.
 
 ## The code

@@ -8,11 +8,20 @@ import ./rules/song { Song }
 import ./rules/song_code { decode, encode }
 import ./rules/tunes
 
-// Whether the player has been told that saving is failing.
-var has_warned = false
+// Where the open song came from. A change makes any song the player's own, and no other is saved.
+pub type Source = own | link | tune
+
+// The player's song, while the browser won't save it.
+var unsaved: Song? = none
+
+// Whether the player has been told that saving the rhythm is failing.
 var has_warned_of_draft = false
 
 pub fn opening_song() -> Song { linked_song() else saved_song() else tunes.lantern_walk }
+
+pub fn opening_source() -> Source {
+  if linked_song() is none { :own } else { :link }
+}
 
 fn linked_song() -> Song? { decode(try router.query("song")) }
 
@@ -28,27 +37,29 @@ task report_damaged_link {
   }
 }
 
-// Only a change is saved, so just listening to a friend's link doesn't replace one's own song.
 // Returns the other song that this one has replaced, if any.
 pub fn save(song: Song) -> Song? {
   replaced = saved_song()
-  if not Storage.set(:local, "song", encode(song)) {
-    // With no storage, the address can still carry the song through a reload.
+  is_saved = Storage.set(:local, "song", encode(song))
+  if not is_saved and @unsaved is none { warn_unsaved() }
+  @unsaved = if is_saved { none } else { song }
+  update_address(song, :own)
+  if not is_saved or replaced == song { none } else { replaced }
+}
+
+// A reload opens any song that's in the address. That should be a link's, while it's open and
+// unchanged, or else the player's own if there's nowhere else to keep it.
+pub fn update_address(song: Song, source: Source) {
+  if source == :link {
     show_in_address(song)
-    warn_unsaved()
-    return none
+  } else if @unsaved is some(unsaved) {
+    show_in_address(unsaved)
+  } else if router.query("song") is not none {
+    router.replace("?")
   }
-
-  @has_warned = false
-
-  // Otherwise a reload would bring back the link's song.
-  if router.query("song") is not none { router.replace("?") }
-  if replaced == song { none } else { replaced }
 }
 
 fn warn_unsaved() {
-  if @has_warned { return }
-  @has_warned = true
   toasts.show(
     "This browser wouldn't save your song. Copy its link to keep it.",
     kind: :warning,

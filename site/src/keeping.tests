@@ -286,6 +286,65 @@ test "the first change to a tune saves it, and offers back the song that it repl
   }
 }
 
+test "Undo saves one's own song when it lands on it, and not a tune or a link that's unchanged"
+    with test_tabs, Speaker = FakeSpeaker {} {
+  tab = open_tab("/")
+  tab.click("String from person 1")
+  own = song_in(tab)
+  for button in ["Tunes", "Four Friends", "Mute Chime"] { tab.click(button) }
+  muted = song_in(tab)
+  for (button, saved) in [("Undo", muted), ("Undo", own), ("Redo", own), ("Redo", muted)] {
+    tab.click(button)
+    expect tab.stored(:local, "song") == saved
+  }
+
+  tab.visit(link)
+  tab.click("String from person 1")
+  changed = song_in(tab)
+  tab.click("Undo")
+  expect tab.stored(:local, "song") == changed
+}
+
+test "a reload on a tune that was picked from a link opens one's own song, and Copy link the tune"
+    with test_tabs, Speaker = FakeSpeaker {} {
+  tab = open_tab("/")
+  tab.click("String from person 1")
+  tab.visit(link)
+  for button in ["Tunes", "Four Friends"] { tab.click(button) }
+  expect song_in(tab) == encode(tunes.all[1].song)
+  tab.reload()
+  expect tied(tab) == "1 3 7"
+}
+
+test "a song that only the address has outlasts listening"
+    with test_tabs, Speaker = FakeSpeaker {} {
+  tab = open_tab("/")
+  tab.set_storage_full(true)
+  for button in ["String from person 1", "Surprise me"] { tab.click(button) }
+  if each(false, true) { tab.click("Undo") }
+  tab.reload()
+  expect tied(tab) == "1 3 7"
+}
+
+test "a build saves its song, even if a link has that very song open"
+    with test_tabs, Speaker = FakeSpeaker {} {
+  tab = open_tab("/")
+  for button in ["Shave and a Haircut", "Build the shortest chain"] { tab.click(button) }
+  built = song_in(tab) else panic("it was copied")
+  tab.click("String from person 1")
+  tab.visit("/?song={built}")
+  tab.click("Build the shortest chain")
+  expect tab.stored(:local, "song") == built and tab.is_visible("Bring it back")
+}
+
+test "a change to a link of one's own saved song offers that back, since Undo won't save it" {
+  tab = open_tab("/")
+  tab.click("String from person 1")
+  tab.visit("/?song={song_in(tab) else panic("it was copied")}")
+  for button in ["String from person 2", "Undo", "Bring it back"] { tab.click(button) }
+  expect tied(open_tab("/")) == "1 3 7"
+}
+
 // Picks a few tunes and surprises, and goes back and forth among them and the song that was open.
 // The saved song must never change. Returns whether one of them is still open.
 fn only_listen(tab: BrowserTab, edit dice: random.Rng) -> Bool {

@@ -1,6 +1,6 @@
 // The song that's open, and the playing of it.
 import widgets/toasts
-import ./keeping
+import ./keeping { Source }
 import ./rules/band { Instrument, Part, Trigger, notes_for }
 import ./rules/chain { Chain }
 import ./rules/cycle { with_longest_loop }
@@ -9,12 +9,19 @@ import ./rules/metronome { Metronome }
 import ./rules/performance { Performance }
 import ./rules/song { Scale, Song, Tempo }
 import ./sound/speaker { Speaker }
-import ./undoing
+import ./undoing { SongChange }
 
 const longest_wait_for_sound = 3s
 
+// What Undo has to put back.
+pub data Entry { song: Song, source: Source }
+
 var performance = Performance(keeping.opening_song())
+var source = keeping.opening_source()
 pub var is_playing = false
+
+// The last song of the player's own that was open here.
+var own_song: Song? = if @source == :own { @performance.song } else { none }
 
 // Whether the beat that's showing has still to be sounded.
 var is_cued = true
@@ -24,6 +31,7 @@ var rewind_count = 0
 var slid_to: Tempo? = none
 
 pub live song = @performance.song
+pub live entry = Entry { song: @song, source: @source }
 pub live playhead = @performance.playhead
 pub live cycle = @performance.cycle
 pub live start = @song.chain
@@ -86,9 +94,23 @@ pub fn rewind() {
   @rewind_count += 1
 }
 
-// Plays another song from its start.
+// Plays a tune or a surprise, which isn't the player's own until they change it.
+pub fn listen_to(tune: Song) {
+  claim never uses Storage.set
+
+  if tune != @song { undoing.record(:song(:listening)) }
+  show(Entry { song: tune, source: :tune })
+  play_from_start()
+}
+
+// Plays a song that the player has built or asked to have back. That makes it their own, even if a
+// link or a tune has it open already.
 pub fn open(other: Song) {
-  change_to(other)
+  if other == @song and @source != :own { adopt(other) } else { change_to(other) }
+  play_from_start()
+}
+
+fn play_from_start() {
   @slid_to = none
   rewind()
   play()
@@ -148,12 +170,24 @@ fn change_to(changed: Song) {
   adopt(changed)
 }
 
+// Opens a song as the player's own, and saves it.
 fn adopt(changed: Song) {
-  was_open = copy @song
+  was_open = copy @entry
   @performance.set_song(changed)
+  @source = :own
+  @own_song = changed
 
-  // After a friend's link or a change in another tab, the saved song isn't one that Undo has.
-  if keeping.save(changed) is some(replaced) and replaced != was_open { offer_back(replaced) }
+  // After a link, a tune or a change in another tab, Undo wouldn't save the replaced song again.
+  if keeping.save(changed) is some(replaced) and was_open != Entry { song: replaced, source: :own } {
+    offer_back(replaced)
+  }
+}
+
+// Opens a song, and leaves the saved one alone.
+fn show(shown: Entry) {
+  @performance.set_song(shown.song)
+  @source = shown.source
+  keeping.update_address(shown.song, shown.source)
 }
 
 action offer_back(replaced: Song) {
@@ -169,8 +203,13 @@ action offer_back(replaced: Song) {
 }
 
 // Puts back a song for Undo or Redo.
-pub fn restore(restored: Song) {
-  is_another_chain = restored.chain != @song.chain
-  adopt(restored)
+pub fn restore(restored: Entry, across: SongChange) {
+  claim if restored.source != :own { keeping.save never called }
+
+  is_another_chain = restored.song.chain != @song.chain
+
+  // Another tab may have saved a song since, and just coming back from a tune mustn't replace it.
+  has_only_listened = across == :listening and restored.song == @own_song
+  if restored.source != :own or has_only_listened { show(restored) } else { adopt(restored.song) }
   if is_another_chain { rewind() }
 }

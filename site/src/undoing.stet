@@ -1,17 +1,16 @@
 // One history for the song and the rhythm, in the order that they were changed.
 import extra/undo
-import ./rules/song { Song }
 import ./studio
 import ./tapping
 
 // Every move of the slider in a row is part of one change, and so is every tap of a run.
 pub type Change = song(SongChange) | rhythm(RhythmChange)
-pub type SongChange = press | slide
+pub type SongChange = press | slide | listening
 pub type RhythmChange = press | run(began_ms: F64)
 
 // `reached_by` is the change that led here, which says whether Undo takes back the song or the
 // rhythm. It never takes back both, since a build can give the rhythm a tempo that has to stay.
-data Snapshot { song: Song, rhythm: tapping.Entry, reached_by: Change? }
+data Snapshot { song: studio.Entry, rhythm: tapping.Entry, reached_by: Change? }
 
 // No change is ever forgotten, since it may have replaced the rhythm that the player wants.
 var history = undo.History<Snapshot>.new(max_steps: Size.largest())
@@ -42,12 +41,12 @@ pub fn redo_change() {
 }
 
 fn snapshot() -> Snapshot {
-  Snapshot { song: studio.song, rhythm: tapping.entry, reached_by: @reached_by }
+  Snapshot { song: studio.entry, rhythm: tapping.entry, reached_by: @reached_by }
 }
 
 fn go_to(other: Snapshot, across: Change?) {
   match across else panic("a change lies between any two snapshots") {
-    :song(_) => studio.restore(other.song)
+    :song(change) => studio.restore(other.song, across: change)
     :rhythm(_) => tapping.restore(other.rhythm)
   }
 

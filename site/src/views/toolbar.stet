@@ -16,12 +16,12 @@ pub view Toolbar() {
     <menus.Menu>
       view label() { <Icon name={icons.music}/> "Tunes" }
       for tune in tunes.all {
-        <menus.MenuItem aria-label={tune.title} on.click={studio.open(tune.song)}>
+        <menus.MenuItem aria-label={tune.title} on.click={studio.listen_to(tune.song)}>
           <span class="tune">{tune.title}<small class="hint">{tune.blurb}</small></span>
         </menus.MenuItem>
       }
     </menus.Menu>
-    <button on.click={studio.open(random_song(Random.below(1_000_000_000)))}>
+    <button on.click={studio.listen_to(random_song(Random.below(1_000_000_000)))}>
       <Icon name={icons.dices}/>"Surprise me"
     </button>
     <button aria-label="Copy link" on.click={keeping.copy_link(studio.song)}>
