@@ -8,6 +8,7 @@ import { tmpdir } from "node:os";
 import { delimiter, extname, join } from "node:path";
 
 const contentTypes = { ".html": "text/html", ".js": "text/javascript", ".css": "text/css" };
+const keyCodes = { Enter: 13, ArrowUp: 38, ArrowDown: 40 };
 
 function findChromium() {
   const names = ["chromium", "chromium-browser", "google-chrome"];
@@ -94,8 +95,23 @@ export async function startBrowser(site) {
       return result.value;
     }
 
+    // Presses a key as a keyboard would, so the browser acts on it unless the page prevents that.
+    async function press(key, { ctrl = false, shift = false, isRepeat = false } = {}) {
+      const isCharacter = key.length === 1;
+      const event = {
+        key,
+        windowsVirtualKeyCode: isCharacter ? key.toUpperCase().charCodeAt(0) : keyCodes[key],
+        modifiers: (ctrl ? 2 : 0) + (shift ? 8 : 0),
+      };
+      const text = isCharacter && !ctrl ? key : undefined;
+      await tell("Input.dispatchKeyEvent", { ...event, type: "keyDown", text, autoRepeat: isRepeat });
+      await tell("Input.dispatchKeyEvent", { ...event, type: "keyUp" });
+      await run("new Promise(requestAnimationFrame)");
+    }
+
     return {
       run,
+      press,
       click: (label) => run(`(${pressButton})(${JSON.stringify(label)})`, true),
       close: () => send("Target.disposeBrowserContext", { browserContextId }),
     };
