@@ -73,6 +73,8 @@ These must always hold:
 - A reload while an unchanged tune or surprise is open gives what a fresh visit would, and one on an unchanged link gives the link's song. Copy link always shares the song that's open. If the browser won't copy it, it's put in the address, and a reload then opens it as a link.
 - If the browser won't save, the page says so, and keeps your song in its address.
 
+**The keys** work while a closed drop-down has the focus, and no letter changes its choice. Space opens it, the arrows set it, and an open list keeps the letters.
+
 ## What the brief left open
 
 - The last person is the one who plays a tapped rhythm. The first person may have a string of their own, and a chain has at least one person.

@@ -18,7 +18,9 @@ pub const commands: List<Command<Shortcut>> = [
 var listener = shortcuts.Listener()
 
 pub fn press(key: KeyEvent) {
-  shortcut = @listener.press(key, commands) else return
+  // The page's only "text fields" are its drop-downs, where a stray letter would change the choice.
+  if key.in_text_field and is_typed(key) { key.prevent_default() }
+  shortcut = @listener.press(KeyEvent { ..key, in_text_field: false }, commands) else return
   if key.repeat and shortcut is :play | :rewind | :tap { return }
   match shortcut {
     :play => studio.toggle_playing()
@@ -28,4 +30,9 @@ pub fn press(key: KeyEvent) {
     :undo => undoing.undo_change()
     :redo => undoing.redo_change()
   }
+}
+
+// Space is left out, since it opens a drop-down.
+fn is_typed(key: KeyEvent) -> Bool {
+  key.key.char_count() == 1 and key.key != " " and not (key.ctrl or key.alt or key.meta)
 }

@@ -178,7 +178,8 @@ fn adopt(changed: Song) {
   @own_song = changed
 
   // After a link, a tune or a change in another tab, Undo wouldn't save the replaced song again.
-  if keeping.save(changed) is some(replaced) and was_open != Entry { song: replaced, source: :own } {
+  if keeping.save(changed) is some(replaced)
+      and was_open != Entry { song: replaced, source: :own } {
     offer_back(replaced)
   }
 }
