@@ -186,6 +186,8 @@ fn adopt(changed: Song) {
 
 // Opens a song, and leaves the saved one alone.
 fn show(shown: Entry) {
+  claim never uses Storage.set
+
   @performance.set_song(shown.song)
   @source = shown.source
   keeping.update_address(shown.song, shown.source)
@@ -205,8 +207,6 @@ action offer_back(replaced: Song) {
 
 // Puts back a song for Undo or Redo.
 pub fn restore(restored: Entry, across: SongChange) {
-  claim if restored.source != :own { keeping.save never called }
-
   is_another_chain = restored.song.chain != @song.chain
 
   // Another tab may have saved a song since, and just coming back from a tune mustn't replace it.

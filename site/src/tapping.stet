@@ -17,10 +17,10 @@ pub data Entry { draft: Draft, is_tempo_new: Bool }
 
 pub var draft = keeping.opening_draft()
 var taps = Taps()
+var built: Built? = none
 
 // Whether the run had taps that didn't fit.
 pub var is_cut_short = false
-var built: Built? = none
 
 // Whether the draft's tempo is newer than the last build.
 var is_tempo_new = @draft.tempo is not none
@@ -102,6 +102,8 @@ fn adopt(changed: Draft) {
 
 // Puts back a rhythm for Undo or Redo.
 pub fn restore(restored: Entry) {
+  claim before Storage.set(_, key, _) { key == "rhythm" }
+
   stop_tapping()
   adopt(restored.draft)
   @is_tempo_new = restored.is_tempo_new
