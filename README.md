@@ -14,6 +14,7 @@ It's written in Stet, whose pages are experimental, and it has only been tried i
 - Press a number to tie that person's string, or a person to start or stop their squeeze. The panel beside them says when the chain repeats, and can tie the longest loop for you.
 - Peg the hands that each instrument watches, and choose how many have to squeeze. A bell adds up its lit pegs to pick a note. Press an instrument's name to mute it.
 - Tap a rhythm at your own pace, on the pad or the T key. Correct any step, and press **Build the shortest chain**. The chain plays your rhythm and then wanders off, unless you make it repeat.
+- **Undo** and **Redo** cover both the song and the rhythm, and the browser keeps both.
 - **Copy link** shares the song. **How it works** lists the keys.
 
 ## The rules that it keeps
@@ -31,16 +32,18 @@ These are proved, for every chain of 1 to 16 people and every rhythm of 1 to 16 
 | An instrument follows its pegs. | It has one note on a beat just when its choice of hands squeeze and it isn't muted, and otherwise none. The note is in its range. | Which note a bell picks is tested. | band.stet |
 | A page that was held up doesn't rush. | Each beat is set to be heard at least a whole beat after the one before, and never in the past. A timer that's up to 60 ms late doesn't move it, and the music comes straight back after a longer hold-up. | Play and Rewind start the count afresh, and it covers the million hours after that. That the page waits and strikes at those times is tested. | metronome.stet |
 
+It's also proved, in site/src, that picking a tune or a surprise writes nothing to the browser's storage, and that saving a rhythm, or undoing a change to one, writes nothing but the rhythm. That the buttons call those functions is tested, and so is what Undo saves when it lands on a song.
+
 No proof covers what's drawn, or the sound itself. These are only tested:
 
-- That the page shows what those functions return, and that its controls, Undo, links and saving work. Walks of random moves compare the stage, the report and Undo with a slow model. Others check that two tabs don't lose a saved song, and that a rhythm keeps its tempo. test/copy_link.mjs tries a browser that refuses the clipboard.
+- That the page shows what those functions return, and that its controls, Undo, links and saving work. Walks of random moves compare the stage, the report, and Undo of the song and the rhythm with slow models. Others check that two tabs don't lose a saved song or rhythm, that listening saves nothing, and that a rhythm keeps its tempo. In Chromium, test/copy_link.mjs tries a browser that refuses the clipboard, test/keys.mjs presses real keys on the drop-downs, and test/long_history.mjs undoes 3,000 changes.
 - Turning taps into steps. That's a guess at your beat, so the steps are shown for you to correct. Uneven tapping can fool it, and so can exact tapping of a fast rhythm that has only long gaps: at 400 beats a minute, `x...x....x` is read as three even hits.
 - That the page makes sound. test/sound.mjs opens the built page in Chromium, and measures what reaches a real AudioContext's output.
 - How it sounds. The same script has Chromium render the sound on a clock of its own. Each instrument reaches both ears, each bell's notes in the Sunny scale are within a tenth of a semitone, and the whole band on every beat at the fastest tempo doesn't clip. Notes keep their times through a late timer, a hold-up, and a simulated slow start or suspension of the sound. The other scales are checked by their notes' names.
 
 The limits on a row's size, a rhythm's length and the tempo are in their types, and are checked at run time wherever they aren't proved. A link or a saved song is refused if it's cut short or a size, tempo or choice is out of range, but a wrong digit may just give another song.
 
-Nobody has yet judged the sound by ear.
+Nobody has yet judged the sound by ear. A slow device may drag with 16 people at the fastest tempo.
 
 ## Questions for the owner
 
@@ -89,4 +92,4 @@ These must always hold:
 
 In site/src, rules/ has the plain functions and their claims, sound/ the synthesis, and views/ the markup and styles. studio.stet has the song and plays it, tapping.stet has the rhythm that's being entered, undoing.stet has the history of both, and keeping.stet saves and shares.
 
-It uses Stet's look, icons, menus, dialog, toasts, tooltips, shortcuts and undo. The pegboard doesn't use extra/data_table, because its columns have to line up under the people, and it has nothing to sort or filter.
+It uses Stet's look, icons, menus, dialog, toasts, tooltips, shortcuts and undo. The pegboard doesn't use extra/data_table, because its columns have to line up under the people, and it has nothing to sort or filter. Saving doesn't use storage.slot, because that would change one tab's song or rhythm when another saves.
