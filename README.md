@@ -39,7 +39,7 @@ No proof covers what's drawn, or the sound itself. These are only tested:
 - That the page shows what those functions return, and that its controls, Undo, links and saving work. Walks of random moves compare the stage, the report, and Undo of the song and the rhythm with slow models. Others check that two tabs don't lose a saved song or rhythm, that listening saves nothing, and that a rhythm keeps its tempo. In Chromium, test/copy_link.mjs tries a browser that refuses the clipboard, test/keys.mjs presses real keys on the drop-downs, and test/long_history.mjs undoes 3,000 changes.
 - Turning taps into steps. That's a guess at your beat, so the steps are shown for you to correct. Uneven tapping can fool it, and so can exact tapping of a fast rhythm that has only long gaps: at 400 beats a minute, `x...x....x` is read as three even hits.
 - That the page makes sound. test/sound.mjs opens the built page in Chromium, and measures what reaches a real AudioContext's output.
-- How it sounds. The same script has Chromium render the sound on a clock of its own. Each instrument reaches both ears, each bell's notes in the Sunny scale are within a tenth of a semitone, and the whole band on every beat at the fastest tempo doesn't clip. Notes keep their times through a late timer, a hold-up, and a simulated slow start or suspension of the sound. The other scales are checked by their notes' names.
+- How it sounds. The same script has Chromium render the sound on a clock of its own. Each instrument reaches both ears, each bell's notes in the Sunny scale are within a tenth of a semitone, and the whole band on every beat at the fastest tempo doesn't clip. In test/timing.mjs, notes keep their times through a late timer, a hold-up, and a simulated slow start or suspension of the sound. The other scales are checked by their notes' names.
 
 The limits on a row's size, a rhythm's length and the tempo are in their types, and are checked at run time wherever they aren't proved. A link or a saved song is refused if it's cut short or a size, tempo or choice is out of range, but a wrong digit may just give another song.
 

@@ -4,6 +4,7 @@ import assert from "node:assert/strict";
 import { after, test } from "node:test";
 import { startBrowser } from "./support/chromium.mjs";
 import { meter, recorder } from "./support/listeners.mjs";
+import { instruments, ring } from "./support/songs.mjs";
 
 const browser = await startBrowser(process.env.SITE);
 after(() => browser.stop());
@@ -12,14 +13,6 @@ async function open(t, address, listener = recorder) {
   const tab = await browser.open(address, listener);
   t.after(() => tab.close());
   return tab;
-}
-
-const instruments = ["chime", "handbell", "low bell", "woodblock", "shaker", "bass drum"];
-
-// One squeeze goes round a ring of ten. The players watch everyone, so a bell climbs its scale.
-function ring(players, tempo) {
-  const parts = instruments.map((it) => (players.includes(it) ? "1023.0.0" : "0.0.0"));
-  return `/?song=10.1.512.0.${tempo}-${parts.join("-")}`;
 }
 
 // Lets the page play for a while, and returns what each ear heard.
@@ -104,86 +97,4 @@ test("the whole band, on every beat at the fastest tempo, doesn't clip", async (
   for (const ear of (await record(tab, 5000)).ears) {
     assert.ok(peak(ear) > 0.3 && peak(ear) < 1, `its level is ${peak(ear)}`);
   }
-});
-
-test("a built rhythm is struck at the time of each hit, and at no other", async (t) => {
-  const tab = await open(t, ring([], 240));
-  for (const step of [1, 3, 4, 8, 9]) await tab.click(`Step ${step}`);
-  await tab.click("Build the shortest chain");
-  await tab.run("tape.wait(2100)");
-  assert.deepEqual([...new Set(await tab.run("tape.strikesMs"))], [60, 560, 810, 1810, 2060]);
-});
-
-test("a late timer isn't heard, and a page that was held up doesn't rush", async (t) => {
-  const tab = await open(t, ring(["woodblock"], 120));
-  await tab.click("Play");
-  await tab.run("tape.wait(400)");
-  await tab.run("tape.holdUp(140), tape.wait(560)");
-  await tab.run("tape.holdUp(5000), tape.wait(1200)");
-  assert.deepEqual(await tab.run("tape.strikesMs"), [60, 560, 1060, 6160, 6660, 7160]);
-  assert.equal(await tab.run("document.querySelector('.progress').textContent"), "On beat 6");
-});
-
-test("a rhythm that's built after the sound was suspended keeps its first step", async (t) => {
-  const tab = await open(t, ring([], 240));
-  await tab.click("One beat");
-  await tab.run("tape.suspend(25), tape.wait(1000)");
-  for (const step of [1, 3, 4]) await tab.click(`Step ${step}`);
-  await tab.click("Build the shortest chain");
-  await tab.run("tape.wait(900)");
-  assert.deepEqual([...new Set(await tab.run("tape.strikesMs"))], [1090, 1590, 1840]);
-});
-
-test("a rhythm keeps its first steps though the sound is slow to come back", async (t) => {
-  const tab = await open(t, ring([], 240));
-  await tab.click("One beat");
-  await tab.run("tape.suspend(600), tape.wait(1000)");
-  for (const step of [1, 2, 4]) await tab.click(`Step ${step}`);
-  await tab.click("Build the shortest chain");
-  await tab.run("tape.wait(1500)");
-  assert.deepEqual([...new Set(await tab.run("tape.strikesMs"))], [1660, 1910, 2410]);
-});
-
-// Each of these leaves the sound off, until so long after it's next asked for.
-const slowStarts = {
-  start: (tab, ms) => tab.run(`tape.startLate(${ms})`),
-  async resume(tab, ms) {
-    await tab.click("One beat");
-    await tab.run(`tape.suspend(${ms}), tape.wait(1000)`);
-  },
-};
-
-for (const [verb, slowDown] of Object.entries(slowStarts)) {
-  for (const ms of [5, 45, 125, 255, 1005, 2905]) {
-    test(`a rhythm is heard whole and in time if the sound takes ${ms} ms to ${verb}`, async (t) => {
-      const tab = await open(t, ring([], 600));
-      await slowDown(tab, ms);
-      for (const step of [1, 2, 4, 7, 8]) await tab.click(`Step ${step}`);
-      await tab.click("Build the shortest chain");
-      await tab.run(`tape.wait(${ms + 1000})`);
-      const strikes = [...new Set(await tab.run("tape.strikesMs"))].slice(0, 5);
-      assert.deepEqual(strikes.map((time) => time - strikes[0]), [0, 100, 300, 600, 700]);
-    });
-  }
-
-  test(`the stage goes on, and no notes pile up, if the sound takes 5 s to ${verb}`, async (t) => {
-    const tab = await open(t, ring(["woodblock"], 120));
-    await slowDown(tab, 5250);
-    await tab.click("Rewind");
-    await tab.click("Play");
-    await tab.run("tape.wait(4000)");
-    assert.notEqual(await tab.run("document.querySelector('.progress').textContent"), "On beat 1");
-    await tab.run("tape.wait(2600)");
-    const strikes = (await tab.run("tape.strikesMs")).filter((time) => time > 0);
-    assert.deepEqual(strikes.map((time) => time - strikes[0]), [0, 500, 1000]);
-  });
-}
-
-test("the notes of a long suspension don't all come out when it ends", async (t) => {
-  const tab = await open(t, ring(["woodblock"], 120));
-  await tab.click("One beat");
-  await tab.run("tape.suspend(3400), tape.wait(1000)");
-  await tab.click("Play");
-  await tab.run("tape.wait(4100)");
-  assert.deepEqual(await tab.run("tape.strikesMs"), [0, 4560, 5060]);
 });
