@@ -45,9 +45,31 @@ The limits on a row's size, a rhythm's length and the tempo are in their types, 
 
 Nobody has yet judged the sound by ear. A slow device may drag with 16 people at the fastest tempo.
 
-## Questions for the owner
+## Finding a passage, and taking it away
 
-- **What should a reload open while a tune is playing, in a browser that won't save?** A fresh visit wouldn't have the player's song, which is then only in the address. The page leaves it there, so the reload opens it. After that reload it counts as a link, and picking a tune takes it out of the address.
+These must always hold:
+
+- A file holds exactly the notes that the band plays in the passage, each on its own beat.
+- Going to a beat gives just the hands that playing from the start would have reached.
+- Going to a beat, choosing a passage and downloading are only listening. They save nothing, aren't undone, and aren't in links.
+
+**Beats** count from 1 at the song's start, through any lead-in and on through later loops. The report's "On beat" gives the place in the loop.
+
+- If the music is playing, it goes on from the beat that you go to, beginning with that beat. If it's paused, that beat sounds once. Play then begins with it, and One beat with the next.
+- A beat to go to, From and To are each a whole number from 1 to 100,000, which may have its commas. Anything else is refused with a message, and changes nothing. The music plays on past 100,000, but those beats are refused too, from the score or as an end of the passage.
+- A field for a number keeps all of its keys, so no shortcut works there, and Ctrl+Z undoes the typing.
+
+**The passage** runs From one beat To another, both included. A typed end is taken at Enter, or on leaving its field. If one end passes the other, the other follows it.
+
+- It starts as the lead-in and one whole loop, and goes back to that whenever the song's strings, size or starting hands change, by Undo too. Nothing else resets it, not even picking the tune that's already open.
+
+**A file** is of the song and the passage as they were at the press, and making it never stops or moves the music. A passage with no notes gives a message and no file, and so does a failure.
+
+- `squeeze-FROM-TO.mid` is format 1, with 480 ticks to a quarter note, and a beat is an eighth note. The first track has the tempo, to the nearest microsecond a quarter. Then each instrument with a note in the passage has a track with its name, in the band's order.
+- From is at tick 0, every note lasts one beat, and every track ends just where the last beat does.
+- The bells follow the scale up from notes 72, 60 and 48, on channels 1 to 3, as a glockenspiel, a celesta and tubular bells. The woodblock, shaker and bass drum are notes 76, 70 and 36 on channel 10.
+- `squeeze-FROM-TO.wav` is 16-bit stereo at 44,100 Hz. It sounds like the page, and holds the passage and then four seconds for its notes to ring out. If it would clip, all of it is turned down until it doesn't.
+- A passage of over five minutes is refused as sound, with a message that says how many beats would fit. One sound is made at a time, and the page says which.
 
 ## Keeping a player's work
 
@@ -72,9 +94,9 @@ These must always hold:
 **The browser keeps one song,** which is the last that was changed in any tab.
 
 - A tune, a surprise or a friend's link leaves the saved song alone until you change something in it. Building a chain counts as a change, and entering a rhythm doesn't. Undo or Redo that lands on such an unchanged song saves nothing, and nor does coming back to your own song after only listening.
-- The first change saves, and a notice offers the replaced song back, until it's dismissed or the page is left. So it does whenever a tab replaces a song that it didn't have open.
+- The first change saves, and a notice offers the replaced song back, until it's dismissed or the page is left. So it does whenever a tab replaces a song that it didn't have open. Notices are at the top of the window, clear of the Build button.
 - A reload while an unchanged tune or surprise is open gives what a fresh visit would, and one on an unchanged link gives the link's song. Copy link always shares the song that's open. If the browser won't copy it, it's put in the address, and a reload then opens it as a link.
-- If the browser won't save, the page says so, and keeps your song in its address.
+- If the browser won't save, the page says so, and keeps your song in its address. It stays there while you listen to a tune or a surprise, so a reload then opens your song, and not what a fresh visit would. After that reload it counts as a link, and picking a tune takes it out of the address.
 
 **The keys** work while a closed drop-down has the focus, and no letter changes its choice. Space opens it, the arrows set it, and an open list keeps the letters.
 
