@@ -326,6 +326,17 @@ test "a song that only the address has outlasts listening"
   expect tied(tab) == "1 3 7"
 }
 
+test "after a reload, a song that only the address has counts as a link"
+    with test_tabs, Speaker = FakeSpeaker {} {
+  tab = open_tab("/")
+  tab.set_storage_full(true)
+  for button in ["String from person 1", "Surprise me"] { tab.click(button) }
+  tab.reload()
+  expect tab.address().contains("song=")
+  tab.click("Surprise me")
+  expect not tab.address().contains("song=")
+}
+
 test "a build saves its song, even if a link has that very song open"
     with test_tabs, Speaker = FakeSpeaker {} {
   tab = open_tab("/")
