@@ -50,6 +50,17 @@ button { touch-action: manipulation; }
 .hint { color: var(--muted-foreground); font-size: 0.85rem; }
 .places { display: grid; grid-template-columns: repeat(var(--people), minmax(0, var(--place))); }
 
+/* A notice may stay for good, so it goes over the title, where there's nothing to press. */
+.toasts {
+  --toasts-inset: 0.4rem auto auto 0.5rem;
+  width: min(40rem, 100vw - 1rem);
+  pointer-events: none;
+}
+.toast { padding-block: 0.3rem; pointer-events: auto; }
+
+/* Any more of them go below the Play button. */
+.toast + .toast { translate: 0 3.4rem; }
+
 .chime { --tint: #8be3ff; }
 .handbell { --tint: #ffd98a; }
 .low_bell { --tint: #c4a5ff; }

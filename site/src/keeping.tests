@@ -413,3 +413,36 @@ test "whatever two tabs have done, listening saves nothing, and the first change
     }
   }
 }
+
+test "the notice that offers a song back is clear of Build, and of every other control"
+    with test_tabs, Speaker = FakeSpeaker {} {
+  tab = open_tab("/")
+  (width, height) = each((1280, 800), (900, 700), (390, 800))
+  tab.resize(width, height)
+  for button in ["String from person 1", "Tunes", "Four Friends", "Pause", "Mute Chime"] {
+    tab.click(button)
+  }
+
+  wait(1s)
+  tab.scroll_by(css(".hint", showing: "Peg the hands"), 0.0, -5000.0)
+  notice = tab.bounding_box(css(".toast"))
+  controls = tab.bounding_boxes(css(":is(.toolbar, main) :is(button, input, select)"))
+  expect not controls.any(control => control.overlaps(notice))
+  tab.hover("Build the shortest chain")
+  expect not tab.bounding_box("Build the shortest chain").overlaps(tab.bounding_box(css(".toast")))
+}
+
+test "several notices leave Play and Build clear" with test_tabs, Speaker = FakeSpeaker {} {
+  tab = open_tab("/")
+  tab.click("String from person 1")
+  for tune in ["Four Friends", "Temple Rain", "Round and Round"] {
+    for button in ["Tunes", tune, "Mute Chime", "Pause"] { tab.click(button) }
+  }
+
+  wait(1s)
+  notices = tab.bounding_boxes(css(".toast"))
+  expect notices.size == 3
+  for button in ["Play", "Build the shortest chain"] {
+    expect not notices.any(notice => notice.overlaps(tab.bounding_box(button)))
+  }
+}
