@@ -5,6 +5,7 @@ import ./keys
 import ./sound/speaker { Speaker, WebSpeaker }
 import ./studio
 import ./views/loop_report { LoopReport }
+import ./views/passage_panel { PassagePanel }
 import ./views/pegboard { Pegboard }
 import ./views/rhythm_pad { RhythmPad }
 import ./views/score { Score }
@@ -33,6 +34,7 @@ view Page() {
         <Stage/>
         <Pegboard/>
         <Score/>
+        <PassagePanel/>
       </div>
       <div class="sidebar">
         <LoopReport/>

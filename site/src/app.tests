@@ -1,5 +1,6 @@
 import random
 import test_tabs { BrowserTab, css, open_tab, role, wait }
+import ./playing { go_to }
 import ./reading { hands, text_of, tied }
 import ./rules/sketches { marks, sketch_of }
 import ./sound/listening { FakeSpeaker }
@@ -90,33 +91,42 @@ fn Row.trail(self) -> (List<Row>, Int) {
   }
 }
 
-type Move = beat | rewind | undo | redo | add | remove | squeeze | string | reload
-data Model { start: Row, now: Row, past: List<Row> = [], future: List<Row> = [] }
+type Move = beat | rewind | undo | redo | add | remove | squeeze | string | reload | jump
+data Model { start: Row, now: Row, beat: Int = 1, past: List<Row> = [], future: List<Row> = [] }
 
 fn Model.start_from(edit self, row: Row) {
   @start = row
   @now = row
+  @beat = 1
 }
 
 fn Model.change(edit self, alter: fn(edit Row)) {
   alter(edit @now)
+  @beat = 1
   if @now == @start { return }
   @past.push(@start)
   @future.clear()
   @start = @now
 }
 
-// Makes the move both here and on the page. Only a squeeze or a string needs the person.
+// Makes the move both here and on the page. A jump makes its beat from the person.
 fn Model.make(edit self, move: Move, person: Int, tab: BrowserTab) {
   size = @now.hands.size
   match move {
     :beat => {
       tab.click("One beat")
       @now = @now.next()
+      @beat += 1
+    }
+    :jump => {
+      @beat = 1 + person * 97
+      go_to(tab, @beat)
+      @now = @start
+      for _ in 1..@beat { @now = @now.next() }
     }
     :rewind => {
       tab.click("Rewind")
-      @now = @start
+      @start_from(copy @start)
     }
     :undo => if @past.pop() is some(row) {
       tab.click("Undo")
@@ -185,6 +195,7 @@ test "through a walk of random moves, the stage and the report agree with a slow
     model.make(Move.all[dice.below(Move.all.size)], dice.below(model.now.hands.size), tab)
     expect hands(tab) == sketch_of(model.now.hands) and tied(tab) == numbers_of(model.now.strings)
     expect tab.texts(css(".length strong, .progress")) == model.figures()
+    expect text_of(tab, ".showing") == "Beat {model.beat.with_commas()}"
     expect tab.is_disabled("Undo") == model.past.is_empty()
     expect tab.is_disabled("Redo") == model.future.is_empty()
   }

@@ -18,7 +18,10 @@ pub const commands: List<Command<Shortcut>> = [
 var listener = shortcuts.Listener()
 
 pub fn press(key: KeyEvent) {
-  // The page's only "text fields" are its drop-downs, where a stray letter would change the choice.
+  // A field for a number keeps its keys, or a slip in typing could change the song or the rhythm.
+  if key.selection is not none { return }
+
+  // The other "text fields" are drop-downs, where a stray letter would change the choice.
   if key.in_text_field and is_typed(key) { key.prevent_default() }
   shortcut = @listener.press(KeyEvent { ..key, in_text_field: false }, commands) else return
   if key.repeat and shortcut is :play | :rewind | :tap { return }

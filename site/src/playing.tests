@@ -16,3 +16,15 @@ pub fn enter(tab: BrowserTab, sketch: Str) {
     tab.click(if is_hit { "Step {step + 1}" } else { "Add a rest" })
   }
 }
+
+pub fn pick(tab: BrowserTab, tune: Str) {
+  for button in ["Tunes", tune] { tab.click(button) }
+}
+
+// Types in a field for a beat, and presses Enter.
+pub fn submit(tab: BrowserTab, field: Str, typed: Str) {
+  tab.type(field, typed)
+  tab.press_in(field, "enter")
+}
+
+pub fn go_to(tab: BrowserTab, beat: Int) { submit(tab, "Go to beat", "{beat}") }

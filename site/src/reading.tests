@@ -8,6 +8,9 @@ pub fn hands(tab: BrowserTab) -> Text {
   sketch_of(List.filled_by(size, at => tab.count(css(".place:nth-child({at + 1}) .glow")) == 1))
 }
 
+// The beat's number, and its place in the loop, as in "Beat 200 On beat 73".
+pub fn whereabouts(tab: BrowserTab) -> Text { text_of(tab, ".showing, .progress") }
+
 // The numbers of the people who have a string, as in "3 7".
 pub fn tied(tab: BrowserTab) -> Text { text_of(tab, ".knot[aria-pressed=true]") }
 

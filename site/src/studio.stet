@@ -2,6 +2,7 @@
 import widgets/toasts
 import ./keeping { Source }
 import ./rules/band { Instrument, Part, Trigger, notes_for }
+import ./rules/beat_number { BeatNumber, last_beat_number }
 import ./rules/chain { Chain }
 import ./rules/cycle { with_longest_loop }
 import ./rules/group { Headcount, Person, group_count }
@@ -25,7 +26,7 @@ var own_song: Song? = if @source == :own { @performance.song } else { none }
 
 // Whether the beat that's showing has still to be sounded.
 var is_cued = true
-var rewind_count = 0
+var jump_count = 0
 
 // Where the player last put the tempo's slider, since a song was opened.
 var slid_to: Tempo? = none
@@ -33,6 +34,7 @@ var slid_to: Tempo? = none
 pub live song = @performance.song
 pub live entry = Entry { song: @song, source: @source }
 pub live playhead = @performance.playhead
+pub live beat_number = @playhead.beat + 1
 pub live cycle = @performance.cycle
 pub live start = @song.chain
 pub live chain = @playhead.now
@@ -41,7 +43,7 @@ pub live is_tempo_chosen = @slid_to == @song.tempo
 
 task keep_time {
   run while @is_playing
-  restart on @rewind_count
+  restart on @jump_count
 
   await wait_for_sound()
   started = Clock.monotonic()
@@ -90,8 +92,30 @@ pub fn step() {
 
 pub fn rewind() {
   @performance.rewind()
+  cue()
+}
+
+pub fn go_to(wanted: BeatNumber?) {
+  claim never uses Storage.set
+
+  number = wanted else return refuse_number()
+  Speaker.wake()
+  @performance.go_to(number)
+  if not @is_playing { sound_beat(0s) }
+  cue()
+}
+
+// Has the music begin afresh with the beat that's showing, now or when it's next played.
+fn cue() {
   @is_cued = true
-  @rewind_count += 1
+  @jump_count += 1
+}
+
+fn refuse_number() {
+  toasts.show(
+    "A beat has to be a whole number from 1 to {last_beat_number.with_commas()}.",
+    kind: :error,
+  )
 }
 
 // Plays a tune or a surprise, which isn't the player's own until they change it.

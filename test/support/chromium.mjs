@@ -8,7 +8,7 @@ import { tmpdir } from "node:os";
 import { delimiter, extname, join } from "node:path";
 
 const contentTypes = { ".html": "text/html", ".js": "text/javascript", ".css": "text/css" };
-const keyCodes = { Enter: 13, ArrowUp: 38, ArrowDown: 40 };
+const keyCodes = { Enter: 13, Tab: 9, ArrowLeft: 37, ArrowUp: 38, ArrowRight: 39, ArrowDown: 40 };
 
 function findChromium() {
   const names = ["chromium", "chromium-browser", "google-chrome"];
@@ -103,7 +103,7 @@ export async function startBrowser(site) {
         windowsVirtualKeyCode: isCharacter ? key.toUpperCase().charCodeAt(0) : keyCodes[key],
         modifiers: (ctrl ? 2 : 0) + (shift ? 8 : 0),
       };
-      const text = isCharacter && !ctrl ? key : undefined;
+      const text = key === "Enter" ? "\r" : isCharacter && !ctrl ? key : undefined;
       await tell("Input.dispatchKeyEvent", { ...event, type: "keyDown", text, autoRepeat: isRepeat });
       await tell("Input.dispatchKeyEvent", { ...event, type: "keyUp" });
       await run("new Promise(requestAnimationFrame)");

@@ -1,3 +1,5 @@
+import ./beat_number { BeatNumber }
+import ./chain { later }
 import ./cycle { Cycle, find_cycle, is_true_repeat }
 import ./playhead { Playhead }
 import ./song { Song }
@@ -29,6 +31,15 @@ pub fn Performance.rewind(edit self) {
   claim @song == old @song and @playhead.beat == 0
 
   @playhead = Playhead(@song.chain)
+}
+
+pub fn Performance.go_to(edit self, number: BeatNumber) {
+  claim @song == old @song and @playhead.beat + 1 == number
+
+  // The hands are just those that playing from the start would have reached.
+  claim @playhead.now == later(@song.chain, number - 1)
+
+  @playhead.go_to(number - 1)
 }
 
 // Another chain is played from its start. Any other change leaves the squeezes where they are.

@@ -17,3 +17,9 @@ pub fn Playhead.advance(edit self) {
   @now = @now.next()
   @beat += 1
 }
+
+pub fn Playhead.go_to(edit self, beat: Size) {
+  claim @start == old @start and @beat == beat
+
+  self = Playhead { start: @start, beat, now: @start.after(beat) }
+}

@@ -6,6 +6,7 @@
   padding: 0.6rem var(--edge);
 }
 .play { width: 6.5rem; border-radius: 2rem; font-weight: 700; }
+.counter { width: 6rem; font-variant-numeric: tabular-nums; white-space: nowrap; }
 .tempo { display: flex; align-items: center; gap: 0.6rem; margin-left: auto; }
 .tempo input { width: 8rem; }
 .tempo span {
@@ -18,6 +19,7 @@ select { width: auto; border-color: var(--border); }
 
 @media (max-width: 44rem) {
   .transport { column-gap: 0.25rem; }
+  .counter { display: none; }
   .tempo { flex: 1 1 10rem; flex-direction: column; align-items: start; gap: 0; }
   .tempo input { width: 92%; }
 }

@@ -16,6 +16,7 @@ pub view Transport() {
       <Icon name={icons.step_forward}/>"One beat"
     </button>
     <button class="ghost" on.click={studio.rewind()}><Icon name={icons.skip_back}/>"Rewind"</button>
+    <span class="counter">"Beat {studio.beat_number.with_commas()}"</span>
     <div class="tempo">
       <input
         type="range"
