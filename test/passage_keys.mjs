@@ -42,3 +42,12 @@ test("typing 130 and Enter goes to that beat, and letters there aren't shortcuts
   assert.deepEqual(await tab.read(), there);
   assert.match(await tab.run(`document.querySelector(".toast").textContent`), /whole number/);
 });
+
+test("the score is one stop for Tab, and the arrows and Enter pick a column", async (t) => {
+  const tab = await openPage(t);
+  await tab.press("Tab", { shift: true });
+  await tab.pressAll("ArrowRight", "ArrowRight", "ArrowRight", "ArrowLeft", "Enter");
+  assert.deepEqual(await tab.read(), { squeezing: [3, 6, 7], beat: "Beat 3", saved: [] });
+  await tab.pressAll("Tab", "5", "Enter");
+  assert.equal((await tab.read()).beat, "Beat 5");
+});

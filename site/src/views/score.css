@@ -1,4 +1,4 @@
-.score { padding: 0 var(--edge) var(--edge); }
+.score { position: relative; margin: 0 var(--edge) var(--edge); }
 .score > svg {
   display: block;
   width: 100%;
@@ -14,3 +14,10 @@
 .note { fill: var(--tint); }
 .barline { stroke: var(--muted-foreground); stroke-dasharray: 3 3; }
 text { fill: var(--muted-foreground); font-size: 11px; }
+
+.buttons { position: absolute; inset: 0; display: flex; }
+.buttons button { flex: 1; min-width: 0; height: 100%; border-radius: 0; cursor: pointer; }
+
+@media (hover: hover) {
+  .buttons button:hover { background: #ffffff12; }
+}

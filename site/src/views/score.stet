@@ -1,5 +1,7 @@
 // Writes out what the band plays, a page at a time.
+import widgets/list_keys
 import ../rules/band { Instrument, Note, notes_for }
+import ../rules/beat_number { BeatNumber }
 import ../studio
 import ../tapping
 
@@ -56,7 +58,34 @@ pub view Score() {
         </svg>
       }
     </svg>
+    <ColumnButtons first={@first}/>
   </section>
+}
+
+// These lie over the picture. They're one stop for Tab, and the arrows move among them.
+view ColumnButtons(first: Size) {
+  var tab_stop: Size = 0
+
+  fn move_focus(key: KeyEvent) {
+    move = list_keys.move_for(key.key, :row) else return
+    column = list_keys.item_after(move, @tab_stop, page_size, :stop, _ => true) else return
+    key.prevent_default()
+    Window.focus("column-{column}")
+  }
+
+  <div class="buttons" role="toolbar" aria-label="The score's beats" on.keydown={move_focus(event)}>
+    for column in 0..page_size {
+      number = first + column + 1
+      <button
+        id="column-{column}"
+        class="plain"
+        aria-label="Go to beat {number.with_commas()}"
+        tabindex={if column == @tab_stop { 0 } else { -1 }}
+        on.focus={@tab_stop = column}
+        on.click={studio.go_to(BeatNumber.of(number))}
+      ></button>
+    }
+  </div>
 }
 
 fn across(columns: Int) -> F64 { 100.0 * F64(columns) / F64(page_size) }

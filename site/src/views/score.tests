@@ -1,7 +1,8 @@
-import test_tabs { BrowserTab, css, open_tab }
-import ../reading { text_of }
+import test_tabs { BrowserTab, css, open_tab, wait }
+import ../playing { go_to }
+import ../reading { hands, text_of, whereabouts }
 import ../rules/sketches { sketch_of }
-import ../sound/listening { FakeSpeaker }
+import ../sound/listening { FakeSpeaker, heard }
 import ../sound/speaker { Speaker }
 
 with test_tabs, Speaker = FakeSpeaker {}
@@ -39,4 +40,44 @@ test "a later page of the score allows for a lead-in" {
   for _ in 0..32 { tab.click("One beat") }
   expect marks(tab, ".low_bell", 33) == "..x..x.." and marks(tab, ".barline", 33) == ".x..x..x"
   expect marks(tab, ".shaker", 33) == "xx.xx.xx"
+}
+
+test "pressing a column goes to its beat, on any page of the score" {
+  tab = open_tab("/")
+  go_to(tab, 224)
+  earlier = heard().size
+  tab.click("Go to beat 200")
+  expect hands(tab) == ".x.x.x." and whereabouts(tab) == "Beat 200 On beat 73"
+  expect heard()[earlier..] == ["handbell 12", "shaker"]
+  expect tab.attribute(css(".cursor"), "x") == "21.875%"
+}
+
+test "the first column sounds a built rhythm's first step" {
+  tab = open_tab("/")
+  for button in ["Shave and a Haircut", "Build the shortest chain"] { tab.click(button) }
+  first_step = heard()
+  wait(1s)
+  tab.click("Pause")
+  earlier = heard()
+  tab.click("Go to beat 1")
+  wait(1s)
+  expect first_step.has("woodblock") and heard() == earlier + first_step
+  expect text_of(tab, ".step.current") == "1"
+}
+
+test "a column past beat 100,000 is refused" {
+  tab = open_tab("/")
+  go_to(tab, 100_000)
+  for button in ["One beat", "Go to beat 100,005"] { tab.click(button) }
+  expect tab.has_text(css(".toast"), "1 to 100,000") and text_of(tab, ".showing") == "Beat 100,001"
+}
+
+test "a finger goes to the beat whose notes it touches" {
+  tab = open_tab("/")
+  tab.resize(360, 800)
+  tab.tap("Go to beat 30")
+  expect text_of(tab, ".showing") == "Beat 30"
+  (button, cursor) = (tab.bounding_box("Go to beat 30"), tab.bounding_box(css(".cursor")))
+  expect (button.x - cursor.x).abs() < 1.0 and (button.width - cursor.width).abs() < 1.0
+  expect (button.y - cursor.y).abs() < 1.0 and (button.height - cursor.height).abs() < 1.0
 }
