@@ -51,3 +51,19 @@ test("the score is one stop for Tab, and the arrows and Enter pick a column", as
   await tab.pressAll("Tab", "5", "Enter");
   assert.equal((await tab.read()).beat, "Beat 5");
 });
+
+test("the passage can be chosen by keyboard, and a refused end is put back", async (t) => {
+  const tab = await openPage(t);
+  const ends = () =>
+    tab.run(`[...document.querySelectorAll(".passage input")].slice(1).map((it) => it.value)`);
+
+  // Tab selects what's in a field, so typing replaces it.
+  await tab.pressAll("Tab", "Tab", ..."190", "Enter");
+  assert.deepEqual(await ends(), ["190", "190"]);
+  await tab.pressAll("Tab", "Tab", ..."210", "Enter");
+  assert.deepEqual(await ends(), ["190", "210"]);
+  await tab.pressAll(...".5", "Enter");
+  assert.deepEqual(await ends(), ["190", "210"]);
+  await tab.pressAll("Tab", "Enter");
+  assert.deepEqual(await ends(), ["1", "1"]);
+});

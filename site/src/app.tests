@@ -1,7 +1,7 @@
 import random
 import test_tabs { BrowserTab, css, open_tab, role, wait }
-import ./playing { go_to }
-import ./reading { hands, text_of, tied }
+import ./playing { go_to, submit }
+import ./reading { hands, passage_in, text_of, tied }
 import ./rules/sketches { marks, sketch_of }
 import ./sound/listening { FakeSpeaker }
 import ./sound/speaker { Speaker }
@@ -91,13 +91,35 @@ fn Row.trail(self) -> (List<Row>, Int) {
   }
 }
 
-type Move = beat | rewind | undo | redo | add | remove | squeeze | string | reload | jump
-data Model { start: Row, now: Row, beat: Int = 1, past: List<Row> = [], future: List<Row> = [] }
+type Move =
+  | beat
+  | rewind
+  | undo
+  | redo
+  | add
+  | remove
+  | squeeze
+  | string
+  | reload
+  | jump
+  | from
+  | to
+
+// `ends` is none until the player chooses one.
+data Model {
+  start: Row,
+  now: Row,
+  beat: Int = 1,
+  ends: (Int, Int)? = none,
+  past: List<Row> = [],
+  future: List<Row> = [],
+}
 
 fn Model.start_from(edit self, row: Row) {
   @start = row
   @now = row
   @beat = 1
+  @ends = none
 }
 
 fn Model.change(edit self, alter: fn(edit Row)) {
@@ -106,10 +128,10 @@ fn Model.change(edit self, alter: fn(edit Row)) {
   if @now == @start { return }
   @past.push(@start)
   @future.clear()
-  @start = @now
+  @start_from(copy @now)
 }
 
-// Makes the move both here and on the page. A jump makes its beat from the person.
+// Makes the move both here and on the page. A beat that's typed is made from the person.
 fn Model.make(edit self, move: Move, person: Int, tab: BrowserTab) {
   size = @now.hands.size
   match move {
@@ -126,7 +148,17 @@ fn Model.make(edit self, move: Move, person: Int, tab: BrowserTab) {
     }
     :rewind => {
       tab.click("Rewind")
-      @start_from(copy @start)
+      @now = @start
+      @beat = 1
+    }
+    :from => {
+      tab.click("From this beat")
+      @ends = (@beat, max(@beat, @passage().1))
+    }
+    :to => {
+      number = 1 + person * 31
+      submit(tab, "To", "{number}")
+      @ends = (min(number, @passage().0), number)
     }
     :undo => if @past.pop() is some(row) {
       tab.click("Undo")
@@ -161,6 +193,8 @@ fn Model.make(edit self, move: Move, person: Int, tab: BrowserTab) {
   }
 }
 
+fn Model.passage(self) -> (Int, Int) { @ends else (1, @start.trail().0.size) }
+
 // The loop's length and the place in it.
 fn Model.figures(self) -> List<Text> {
   (trail, lead_in) = @start.trail()
@@ -184,7 +218,7 @@ fn numbers_of(row: [Bool]) -> Text {
 }
 
 // Opening a page is slow, so this takes a few long walks in place of many generated ones.
-test "through a walk of random moves, the stage and the report agree with a slow model"
+test "through a walk of random moves, the stage, the report and the passage agree with a slow model"
     with test_tabs, Speaker = FakeSpeaker {} {
   set_time_limit(120s)
   var dice = random.new(each(0..6))
@@ -196,6 +230,7 @@ test "through a walk of random moves, the stage and the report agree with a slow
     expect hands(tab) == sketch_of(model.now.hands) and tied(tab) == numbers_of(model.now.strings)
     expect tab.texts(css(".length strong, .progress")) == model.figures()
     expect text_of(tab, ".showing") == "Beat {model.beat.with_commas()}"
+    expect passage_in(tab) == "{model.passage().0} to {model.passage().1}"
     expect tab.is_disabled("Undo") == model.past.is_empty()
     expect tab.is_disabled("Redo") == model.future.is_empty()
   }

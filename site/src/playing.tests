@@ -28,3 +28,8 @@ pub fn submit(tab: BrowserTab, field: Str, typed: Str) {
 }
 
 pub fn go_to(tab: BrowserTab, beat: Int) { submit(tab, "Go to beat", "{beat}") }
+
+pub fn choose(tab: BrowserTab, from: Int, to: Int) {
+  submit(tab, "From", "{from}")
+  submit(tab, "To", "{to}")
+}

@@ -11,6 +11,8 @@ pub fn hands(tab: BrowserTab) -> Text {
 // The beat's number, and its place in the loop, as in "Beat 200 On beat 73".
 pub fn whereabouts(tab: BrowserTab) -> Text { text_of(tab, ".showing, .progress") }
 
+pub fn passage_in(tab: BrowserTab) -> Text { "{tab.value("From")} to {tab.value("To")}" }
+
 // The numbers of the people who have a string, as in "3 7".
 pub fn tied(tab: BrowserTab) -> Text { text_of(tab, ".knot[aria-pressed=true]") }
 

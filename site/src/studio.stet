@@ -7,6 +7,7 @@ import ./rules/chain { Chain }
 import ./rules/cycle { with_longest_loop }
 import ./rules/group { Headcount, Person, group_count }
 import ./rules/metronome { Metronome }
+import ./rules/passage { End }
 import ./rules/performance { Performance }
 import ./rules/song { Scale, Song, Tempo }
 import ./sound/speaker { Speaker }
@@ -36,6 +37,7 @@ pub live entry = Entry { song: @song, source: @source }
 pub live playhead = @performance.playhead
 pub live beat_number = @playhead.beat + 1
 pub live cycle = @performance.cycle
+pub live passage = @performance.passage
 pub live start = @song.chain
 pub live chain = @playhead.now
 pub live notes = notes_for(@song.band, @chain)
@@ -109,6 +111,13 @@ pub fn go_to(wanted: BeatNumber?) {
 fn cue() {
   @is_cued = true
   @jump_count += 1
+}
+
+pub fn move_end(end: End, wanted: BeatNumber?) {
+  claim never uses Storage.set
+
+  number = wanted else return refuse_number()
+  @performance.move_end(end, number)
 }
 
 fn refuse_number() {

@@ -8,7 +8,8 @@ import { tmpdir } from "node:os";
 import { delimiter, extname, join } from "node:path";
 
 const contentTypes = { ".html": "text/html", ".js": "text/javascript", ".css": "text/css" };
-const keyCodes = { Enter: 13, Tab: 9, ArrowLeft: 37, ArrowUp: 38, ArrowRight: 39, ArrowDown: 40 };
+const arrowCodes = { ArrowLeft: 37, ArrowUp: 38, ArrowRight: 39, ArrowDown: 40 };
+const keyCodes = { Tab: 9, Enter: 13, ".": 190, ...arrowCodes };
 
 function findChromium() {
   const names = ["chromium", "chromium-browser", "google-chrome"];
@@ -100,7 +101,7 @@ export async function startBrowser(site) {
       const isCharacter = key.length === 1;
       const event = {
         key,
-        windowsVirtualKeyCode: isCharacter ? key.toUpperCase().charCodeAt(0) : keyCodes[key],
+        windowsVirtualKeyCode: keyCodes[key] ?? key.toUpperCase().charCodeAt(0),
         modifiers: (ctrl ? 2 : 0) + (shift ? 8 : 0),
       };
       const text = key === "Enter" ? "\r" : isCharacter && !ctrl ? key : undefined;

@@ -19,6 +19,7 @@ pub spec fn is_true_repeat(chain: Chain, cycle: Cycle) -> Bool {
 pub fn find_cycle(chain: Chain) -> Cycle {
   claim is_true_repeat(chain, result)
   claim result.length <= longest_length(chain.size)
+  claim result.lead_in + result.length <= group_count(chain.size)
   claim terminates
   claim never panics
 

@@ -8,4 +8,5 @@ input { width: 5.5rem; }
 
 @media (max-width: 44rem) {
   h2 { width: 100%; }
+  .end-name { width: 2.4rem; }
 }

@@ -1,10 +1,20 @@
-// Where the player finds a beat again.
-import ../rules/beat_number { read_beat_number }
+// Where the player finds a beat again, and chooses a passage.
+import ../rules/beat_number { BeatNumber, read_beat_number }
+import ../rules/passage { End }
 import ../studio
+import ./wording { count_of_beats, rough_time }
 
 pub view PassagePanel() {
   <section class="passage" aria-label="The passage">
     <GoTo/>
+    <div class="line">
+      <h2>"The passage"</h2>
+      for end in End.all { <EndField end={end}/> }
+      <p class="extent" role="status">
+        length = studio.passage.length()
+        "{count_of_beats(length)}, {rough_time(1m * length / studio.song.tempo)}"
+      </p>
+    </div>
   </section>
 }
 
@@ -22,4 +32,25 @@ view GoTo() {
     </div>
     <p class="hint">"Beats count from the song's start, on through every loop."</p>
   </form>
+}
+
+// It waits for the whole number, since the "2" of "210" would pull the other end down with it.
+view EndField(end: End) {
+  <div class="field">
+    <label>
+      <span class="end-name">{end.label}</span>
+      <input
+        inputmode="numeric"
+        autocomplete="off"
+        value="{studio.passage.at(end)}"
+        on.change={studio.move_end(end, read_beat_number(value))}
+      />
+    </label>
+    <button
+      aria-label="{end.label} this beat"
+      on.click={studio.move_end(end, BeatNumber.of(studio.beat_number))}
+    >
+      "This beat"
+    </button>
+  </div>
 }

@@ -1,6 +1,6 @@
 import test_tabs { css, open_tab, wait }
-import ../playing { go_to, pick, submit }
-import ../reading { draft, hands, text_of, tied, whereabouts }
+import ../playing { choose, go_to, pick, submit }
+import ../reading { draft, hands, passage_in, song_in, text_of, tied, whereabouts }
 import ../sound/listening { FakeSpeaker, heard }
 import ../sound/speaker { Speaker }
 
@@ -64,7 +64,8 @@ test "a beat that isn't a whole number in range is refused, and changes nothing"
   go_to(tab, 200)
   earlier = heard()
   expect not tab.is_visible(refusal)
-  submit(tab, "Go to beat", each("0", "100001", "2.5", "", "tbrp"))
+  submit(tab, each("Go to beat", "From", "To"), each("0", "100001", "2.5", "", "tbrp"))
+  expect passage_in(tab) == "1 to 127"
   expect tab.is_visible(refusal) and whereabouts(tab) == "Beat 200 On beat 73"
   expect heard() == earlier and draft(tab) == "" and tab.is_visible("Play")
 }
@@ -72,6 +73,64 @@ test "a beat that isn't a whole number in range is refused, and changes nothing"
 test "Ctrl+Z in a field for a beat leaves the song alone" {
   tab = open_tab("/")
   tab.click("String from person 1")
-  tab.press_in("Go to beat", "ctrl+z")
+  tab.press_in(each("Go to beat", "From"), "ctrl+z")
   expect tied(tab) == "1 3 7"
+}
+
+test "the passage starts as the lead-in and one loop" {
+  tab = open_tab("/")
+  expect passage_in(tab) == "1 to 127" and text_of(tab, ".extent") == "127 beats, 35 seconds"
+  pick(tab, "All Night Long")
+  expect passage_in(tab) == "1 to 65535" and text_of(tab, ".extent") == "65,535 beats, 5 h 28 min"
+  tab.visit(lead_in_link)
+  expect passage_in(tab) == "1 to 4" and text_of(tab, ".extent") == "4 beats, 1.0 seconds"
+}
+
+test "the passage outlasts a change to the band, scale or tempo, but not one to the chain" {
+  tab = open_tab("/")
+  submit(tab, "From", "190")
+  expect passage_in(tab) == "190 to 190"
+  submit(tab, "To", "210")
+  go_to(tab, 200)
+  tab.click("Mute Chime")
+  tab.type("Scale", "dusky")
+  tab.type("Tempo", "60")
+  expect passage_in(tab) == "190 to 210" and text_of(tab, ".extent") == "21 beats, 21 seconds"
+  tab.click("Undo")
+  expect passage_in(tab) == "190 to 210"
+  tab.click("String from person 1")
+  expect hands(tab) == ".x.x.x." and whereabouts(tab) == "Beat 1 On beat 1"
+  expect passage_in(tab) == "1 to 15"
+  tab.click("Undo")
+  expect passage_in(tab) == "1 to 127"
+}
+
+test "an end can be set to the beat that's showing, and choosing is only listening" {
+  tab = open_tab("/")
+  shared = song_in(tab)
+  for (beat, button, passage) in [
+    (200, "To this beat", "1 to 200"),
+    (50, "From this beat", "50 to 200"),
+    (20, "To this beat", "20 to 20"),
+    (100_000, "From this beat", "100000 to 100000"),
+  ] {
+    go_to(tab, beat)
+    tab.click(button)
+    expect passage_in(tab) == passage
+  }
+
+  for button in ["One beat", "To this beat"] { tab.click(button) }
+  expect tab.is_visible(refusal) and passage_in(tab) == "100000 to 100000"
+  expect tab.stored_keys(:local) == [] and tab.is_disabled("Undo") and song_in(tab) == shared
+}
+
+test "an end that's half typed outlasts the beats, and is taken on leaving its field" {
+  tab = open_tab("/")
+  choose(tab, 100, 120)
+  tab.click("Play")
+  tab.type("To", "210")
+  wait(2s)
+  expect tab.value("To") == "210" and text_of(tab, ".extent") == "21 beats, 5.7 seconds"
+  tab.focus("Go")
+  expect passage_in(tab) == "100 to 210" and text_of(tab, ".extent") == "111 beats, 30 seconds"
 }

@@ -17,6 +17,7 @@ text { fill: var(--muted-foreground); font-size: 11px; }
 
 .buttons { position: absolute; inset: 0; display: flex; }
 .buttons button { flex: 1; min-width: 0; height: 100%; border-radius: 0; cursor: pointer; }
+.buttons .chosen { box-shadow: inset 0 -3px var(--squeeze); background: #ffc65c0f; }
 
 @media (hover: hover) {
   .buttons button:hover { background: #ffffff12; }

@@ -79,6 +79,7 @@ view ColumnButtons(first: Size) {
       <button
         id="column-{column}"
         class="plain"
+        class.chosen={studio.passage.has(number)}
         aria-label="Go to beat {number.with_commas()}"
         tabindex={if column == @tab_stop { 0 } else { -1 }}
         on.focus={@tab_stop = column}

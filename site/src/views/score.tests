@@ -1,5 +1,5 @@
 import test_tabs { BrowserTab, css, open_tab, wait }
-import ../playing { go_to }
+import ../playing { choose, go_to }
 import ../reading { hands, text_of, whereabouts }
 import ../rules/sketches { sketch_of }
 import ../sound/listening { FakeSpeaker, heard }
@@ -80,4 +80,16 @@ test "a finger goes to the beat whose notes it touches" {
   (button, cursor) = (tab.bounding_box("Go to beat 30"), tab.bounding_box(css(".cursor")))
   expect (button.x - cursor.x).abs() < 1.0 and (button.width - cursor.width).abs() < 1.0
   expect (button.y - cursor.y).abs() < 1.0 and (button.height - cursor.height).abs() < 1.0
+}
+
+test "the score marks the passage on each of its pages" {
+  tab = open_tab("/")
+  choose(tab, 30, 34)
+  for (beat, from, to) in [(1, 30, 32), (33, 33, 34)] {
+    go_to(tab, beat)
+    expect tab.count(css(".chosen")) == to - from + 1
+    for number in from..=to {
+      expect tab.count(css(".chosen[aria-label='Go to beat {number}']")) == 1
+    }
+  }
 }

@@ -1,0 +1,32 @@
+// The stretch of a song that the player has chosen.
+import ./beat_number { BeatNumber }
+
+// Both ends are included.
+pub data Passage { from: BeatNumber, to: BeatNumber } where from <= to
+
+pub table End | label: Str {
+  from        | "From"
+  to          | "To"
+}
+
+pub fn Passage.length(self) -> Size { @to - @from + 1 }
+
+pub fn Passage.has(self, number: Int) -> Bool { @from <= number <= @to }
+
+pub fn Passage.at(self, end: End) -> BeatNumber {
+  if end == :from { @from } else { @to }
+}
+
+pub fn Passage.moved(self, end: End, number: BeatNumber) -> Passage {
+  // The other end stays where it is, unless it's passed, and then it follows.
+  claim if end == :from {
+    result.from == number and result.to == (if number > @to { number } else { @to })
+  } else {
+    result.to == number and result.from == (if number < @from { number } else { @from })
+  }
+
+  match end {
+    :from => Passage { from: number, to: max(@to, number) }
+    :to => Passage { from: min(@from, number), to: number }
+  }
+}
