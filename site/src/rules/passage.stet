@@ -1,5 +1,8 @@
 // The stretch of a song that the player has chosen.
+import ./band { Note, notes_for }
 import ./beat_number { BeatNumber }
+import ./chain { later }
+import ./song { Song }
 
 // Both ends are included.
 pub data Passage { from: BeatNumber, to: BeatNumber } where from <= to
@@ -30,3 +33,16 @@ pub fn Passage.moved(self, end: End, number: BeatNumber) -> Passage {
     :to => Passage { from: min(@from, number), to: number }
   }
 }
+
+// What the band plays on each beat of the passage. Both kinds of file are made from this.
+pub fn notes_in(song: Song, passage: Passage) -> List<List<Note>> {
+  claim result.size == passage.to - passage.from + 1
+  claim every at in 0..result.size {
+    result[at] == notes_for(song.band, later(song.chain, passage.from - 1 + at))
+  }
+
+  hands = song.chain.beats(passage.to)
+  List.filled_by(passage.length(), at => notes_for(song.band, hands[passage.from - 1 + at]))
+}
+
+pub fn is_silent(beats: [List<Note>]) -> Bool { beats.all(notes => notes.is_empty()) }
