@@ -12,7 +12,10 @@ pub data Track {
 
 // Panics unless the file is format 1 with 480 ticks to a quarter, and each note lasts 240.
 pub fn tracks_of(file: [u8]) -> List<Track> {
-  if file[..10] != concat(["MThd", [0, 0, 0, 6, 0, 1]]) or file.load_be16(12) != 480 { panic("the header is wrong") }
+  if file[..10] != concat(["MThd", [0, 0, 0, 6, 0, 1]]) or file.load_be16(12) != 480 {
+    panic("the header is wrong")
+  }
+
   var tracks = List<Track>(), at = 14
   while at < file.size {
     if not file[at..].starts_with("MTrk") { panic("a chunk isn't a track") }

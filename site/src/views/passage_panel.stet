@@ -1,4 +1,6 @@
-// Where the player finds a beat again, and chooses a passage.
+// Where the player finds a beat again, chooses a passage and takes it away.
+import icons { Icon }
+import ../downloading
 import ../rules/beat_number { BeatNumber, read_beat_number }
 import ../rules/passage { End }
 import ../studio
@@ -15,6 +17,7 @@ pub view PassagePanel() {
         "{count_of_beats(length)}, {rough_time(1m * length / studio.song.tempo)}"
       </p>
     </div>
+    <Downloads/>
   </section>
 }
 
@@ -52,5 +55,16 @@ view EndField(end: End) {
     >
       "This beat"
     </button>
+  </div>
+}
+
+view Downloads() {
+  <div class="line">
+    <h2>"Take it away"</h2>
+    <div class="field">
+      <button on.click={downloading.download_midi(studio.song, studio.passage)}>
+        <Icon name={icons.file_music}/>"Download MIDI"
+      </button>
+    </div>
   </div>
 }

@@ -1,5 +1,5 @@
 import test_tabs { css, open_tab, wait }
-import ../playing { choose, go_to, pick, submit }
+import ../playing { choose, go_to, lead_in_link, pick, submit }
 import ../reading { draft, hands, passage_in, song_in, text_of, tied, whereabouts }
 import ../sound/listening { FakeSpeaker, heard }
 import ../sound/speaker { Speaker }
@@ -7,7 +7,6 @@ import ../sound/speaker { Speaker }
 with test_tabs, Speaker = FakeSpeaker {}
 
 const refusal = "A beat has to be a whole number from 1 to 100,000."
-const lead_in_link = "/?song=4.9.2.0.240-0.0.0-0.0.0-0.0.0-8.0.0-0.0.0-0.0.0"
 
 test "a beat that's gone to in a pause shows, sounds once, and is only listening" {
   tab = open_tab("/")
