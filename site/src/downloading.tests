@@ -50,7 +50,7 @@ test "a lead-in is in the file, and a passage with no notes gives a message and 
   expect summary_of(midi_from(tab).body)
     == ["500000 us, ends 960", "Woodblock: 76@0 76@720, ends 960"]
   choose(tab, 2, 3)
-  tab.click("Download MIDI")
+  tab.click(each("Download MIDI", "Download sound"))
   wait(1s)
   expect tab.has_text(css(".toast"), "no notes") and tab.downloads().size == 1
 }
@@ -77,4 +77,15 @@ test "downloading neither stops nor moves the music" {
   expect heard() == earlier and whereabouts(tab) == "Beat 2 On beat 2"
   wait(500ms)
   expect heard() == earlier + ["handbell 4", "woodblock"]
+}
+
+test "over five minutes is refused as sound, with the number of beats that would fit" {
+  tab = open_tab("/")
+  pick(tab, "All Night Long")
+  (tempo, to, fits) = each(("200", 65_535, "1,000"), ("200", 1001, "1,000"), ("61", 306, "305"))
+  tab.type("Tempo", tempo)
+  choose(tab, 1, to)
+  tab.click("Download sound")
+  wait(1s)
+  expect tab.has_text(css(".toast"), ", {fits} beats would fit.") and tab.downloads() == []
 }

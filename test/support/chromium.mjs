@@ -66,6 +66,16 @@ async function pressButton(label) {
   throw new Error(`There's no button called ${label}`);
 }
 
+// So does this one.
+async function fillIn(label, text) {
+  const field = [...document.querySelectorAll("input")].find(
+    (it) => (it.ariaLabel ?? it.labels[0]?.textContent.trim()) === label,
+  );
+  field.value = text;
+  for (const type of ["input", "change"]) field.dispatchEvent(new Event(type, { bubbles: true }));
+  await new Promise(requestAnimationFrame);
+}
+
 export async function startBrowser(site) {
   const program = findChromium();
   const server = await serve(site);
@@ -113,6 +123,7 @@ export async function startBrowser(site) {
     return {
       run,
       press,
+      type: (label, text) => run(`(${fillIn})(${JSON.stringify(label)}, "${text}")`),
       click: (label) => run(`(${pressButton})(${JSON.stringify(label)})`, true),
       close: () => send("Target.disposeBrowserContext", { browserContextId }),
     };

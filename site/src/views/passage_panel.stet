@@ -65,6 +65,18 @@ view Downloads() {
       <button on.click={downloading.download_midi(studio.song, studio.passage)}>
         <Icon name={icons.file_music}/>"Download MIDI"
       </button>
+      // It isn't disabled while it's busy, or it would lose the focus.
+      <button
+        aria-disabled={downloading.download_sound.running}
+        on.click={downloading.download_sound(studio.song, studio.passage)}
+      >
+        <Icon name={icons.audio_lines}/>"Download sound"
+      </button>
     </div>
+    <p class="field working" role="status">
+      if downloading.download_sound.running {
+        <span class="spinner" aria-hidden="true"></span>"Making {downloading.sound_name}…"
+      }
+    </p>
   </div>
 }
