@@ -1,4 +1,4 @@
-import test_tabs { css, open_tab, wait }
+import test_tabs { becomes_true, css, open_blank_tab, open_tab, wait }
 import ../playing { choose, go_to, lead_in_link, pick, submit }
 import ../reading { draft, hands, passage_in, song_in, text_of, tied, whereabouts }
 import ../sound/listening { FakeSpeaker, heard }
@@ -132,4 +132,20 @@ test "an end that's half typed outlasts the beats, and is taken on leaving its f
   expect tab.value("To") == "210" and text_of(tab, ".extent") == "21 beats, 5.7 seconds"
   tab.focus("Go")
   expect passage_in(tab) == "100 to 210" and text_of(tab, ".extent") == "111 beats, 30 seconds"
+}
+
+test "a passage can be chosen and downloaded by touch, on a narrow phone" {
+  tab = open_blank_tab()
+  tab.add_touch_screen()
+  tab.resize(320, 700)
+  tab.visit("/")
+  tab.type("Go to beat", "99990")
+  for button in ["Go", "To this beat"] { tab.tap(button) }
+  tab.type("From", "99900")
+  tab.tap("Download MIDI")
+  expect becomes_true(
+    10s,
+    () => tab.downloads().map(file => file.name) == ["squeeze-99900-99990.mid"],
+  )
+  expect not tab.overflows_horizontally(css(".passage"))
 }
