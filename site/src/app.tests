@@ -48,7 +48,10 @@ test "holding P doesn't pause the music again" {
 test "the help opens and closes" {
   tab = open_tab("/")
   tab.click("How it works")
-  expect tab.has_text(role(:dialog), "Tap a rhythm")
+  for words in ["Tap a rhythm", "press its column", "Download MIDI", "Download sound"] {
+    expect tab.has_text(role(:dialog), words)
+  }
+
   tab.click("Close")
   expect tab.count(role(:dialog)) == 0
 }

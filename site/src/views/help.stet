@@ -29,6 +29,21 @@ pub view Help(on.close) {
         "Tap up to 16 steps, and the page finds the fewest people who can pass that rhythm to "
         "the last hand in the row. Building their chain sets the band to follow that hand."
       </p>
+      <p>
+        <strong>"Finding a passage. "</strong>
+        "Beats count from 1 at the song's start, on through every loop. To go to one, type its "
+        "number, up to 100,000, or press its column in the score, where the arrow keys and Enter "
+        "work too. The passage runs From one beat To another, and is underlined in the score. "
+        "Type each end, or set it to the beat that's showing. Changing the chain puts it back to "
+        "the lead-in and one whole loop."
+      </p>
+      <p>
+        <strong>"Taking it away. "</strong>
+        "Download MIDI gives the passage's notes for a music program, with a track for each "
+        "instrument and an eighth note for each beat. Download sound gives up to five minutes as "
+        "a WAV file, and then four seconds for the notes to ring out. None of this changes your "
+        "song."
+      </p>
       <shortcuts.Sheet commands={keys.commands}/>
       <button class="primary" on.click={on.close()}>"Close"</button>
     </div>
