@@ -14,6 +14,7 @@ It's written in Stet, whose pages are experimental, and it has only been tried i
 - Press a number to tie that person's string, or a person to start or stop their squeeze. The panel beside them says when the chain repeats, and can tie the longest loop for you.
 - Peg the hands that each instrument watches, and choose how many have to squeeze. A bell adds up its lit pegs to pick a note. Press an instrument's name to mute it.
 - Tap a rhythm at your own pace, on the pad or the T key. Correct any step, and press **Build the shortest chain**. The chain plays your rhythm and then wanders off, unless you make it repeat.
+- Go to any beat by its number, or by its column in the score. Choose a passage with **From** and **To**, and take it away with **Download MIDI** or **Download sound**.
 - **Undo** and **Redo** cover both the song and the rhythm, and the browser keeps both.
 - **Copy link** shares the song. **How it works** lists the keys.
 
@@ -30,20 +31,25 @@ These are proved, for every chain of 1 to 16 people and every rhythm of 1 to 16 
 | A built chain reproduces every entered step. | Its last person plays each hit and rest in order, and no chain of fewer people could. If it's made to repeat, it's then back at its start, and it's the shortest chain that is. Of those that are equally short, it has a tied last person if any has, and then the fewest strings. There's always an answer. | It starts from the steps, and not from the taps. | rhythm.stet |
 | The band plays that rhythm. | With the band that's built for it, the woodblock has a note on each hit, and no instrument has one in a rest. | That the button opens this chain and band at the first step, and that the notes reach the speaker, is tested. | arranging.stet |
 | An instrument follows its pegs. | It has one note on a beat just when its choice of hands squeeze and it isn't muted, and otherwise none. The note is in its range. | Which note a bell picks is tested. | band.stet |
+| Going to a beat gives the hands that playing would have reached. | For any beat from 1 to 100,000, they're the starting hands moved on by one beat fewer than that. The song and the passage stay as they were. | Reading the typed number, which column is which beat, and what then sounds are tested. | performance.stet |
+| The passage follows its rules. | From is never after To. Moving one end moves the other only if it's passed. Another chain gives the lead-in and one whole loop, and no other change to the song moves the passage. | That the fields and the score show it is tested. | passage.stet, performance.stet |
+| A file holds exactly the band's notes. | The notes that both files are made from are, beat for beat, those that the band plays from From to To. An instrument's MIDI keys have a note on just the beats where it has one, and a drum's key never changes. | Which key a bell's note is, which tracks there are, the MIDI file's bytes and the sound itself are tested. | passage.stet, midi.stet |
+| A file keeps time. | The MIDI tempo is the nearest microsecond. In a sound, each beat's time is the nearest sample, four seconds follow the last, and the number of beats that would fit is exact. | That the files and the refusal use those numbers is tested. | midi.stet, wav.stet |
 | A page that was held up doesn't rush. | Each beat is set to be heard at least a whole beat after the one before, and never in the past. A timer that's up to 60 ms late doesn't move it, and the music comes straight back after a longer hold-up. | Play and Rewind start the count afresh, and it covers the million hours after that. That the page waits and strikes at those times is tested. | metronome.stet |
 
-It's also proved, in site/src, that picking a tune or a surprise writes nothing to the browser's storage, and that saving a rhythm, or undoing a change to one, writes nothing but the rhythm. That the buttons call those functions is tested, and so is what Undo saves when it lands on a song.
+It's also proved, in site/src, that picking a tune or a surprise, going to a beat, moving an end of the passage and downloading write nothing to the browser's storage, and that saving a rhythm, or undoing a change to one, writes nothing but the rhythm. That the buttons call those functions is tested, and so is what Undo saves when it lands on a song.
 
 No proof covers what's drawn, or the sound itself. These are only tested:
 
-- That the page shows what those functions return, and that its controls, Undo, links and saving work. Walks of random moves compare the stage, the report, and Undo of the song and the rhythm with slow models. Others check that two tabs don't lose a saved song or rhythm, that listening saves nothing, and that a rhythm keeps its tempo. In Chromium, test/copy_link.mjs tries a browser that refuses the clipboard, test/keys.mjs presses real keys on the drop-downs, and test/long_history.mjs undoes 3,000 changes.
+- That the page shows what those functions return, and that its controls, Undo, links and saving work. Walks of random moves compare the stage, the report, the passage, and Undo of the song and the rhythm with slow models. Others check that two tabs don't lose a saved song or rhythm, that listening saves nothing, and that a rhythm keeps its tempo. In Chromium, test/copy_link.mjs tries a browser that refuses the clipboard, test/keys.mjs presses real keys on the drop-downs, test/passage_keys.mjs does so on the score and the fields for beats, and test/long_history.mjs undoes 3,000 changes.
 - Turning taps into steps. That's a guess at your beat, so the steps are shown for you to correct. Uneven tapping can fool it, and so can exact tapping of a fast rhythm that has only long gaps: at 400 beats a minute, `x...x....x` is read as three even hits.
 - That the page makes sound. test/sound.mjs opens the built page in Chromium, and measures what reaches a real AudioContext's output.
 - How it sounds. The same script has Chromium render the sound on a clock of its own. Each instrument reaches both ears, each bell's notes in the Sunny scale are within a tenth of a semitone, and the whole band on every beat at the fastest tempo doesn't clip. In test/timing.mjs, notes keep their times through a late timer, a hold-up, and a simulated slow start or suspension of the sound. The other scales are checked by their notes' names.
+- The files. MIDI files of random songs are read back by a separate reader, and compared with playing from the start. test/sound_file.mjs checks when a WAV file is struck, that one is within 2% of what the page plays, and that a failure is reported. test/long_sound.mjs makes five minutes while the page is in use, and test/largest_files.mjs makes the largest file of each kind. No MIDI file has been opened in a music program.
 
-The limits on a row's size, a rhythm's length and the tempo are in their types, and are checked at run time wherever they aren't proved. A link or a saved song is refused if it's cut short or a size, tempo or choice is out of range, but a wrong digit may just give another song.
+The limits on a row's size, a rhythm's length, a beat's number and the tempo are in their types, and are checked at run time wherever they aren't proved. A link or a saved song is refused if it's cut short or a size, tempo or choice is out of range, but a wrong digit may just give another song.
 
-Nobody has yet judged the sound by ear. A slow device may drag with 16 people at the fastest tempo.
+Nobody has yet judged the sound by ear. A slow device may drag with 16 people at the fastest tempo. Five minutes of sound took 10 to 20 seconds to make on a desktop machine, and need over 160 MB.
 
 ## Finding a passage, and taking it away
 
@@ -57,6 +63,7 @@ These must always hold:
 
 - If the music is playing, it goes on from the beat that you go to, beginning with that beat. If it's paused, that beat sounds once. Play then begins with it, and One beat with the next.
 - A beat to go to, From and To are each a whole number from 1 to 100,000, which may have its commas. Anything else is refused with a message, and changes nothing. The music plays on past 100,000, but those beats are refused too, from the score or as an end of the passage.
+- The score is one stop for Tab. The arrows move among its columns, and Enter or Space goes to one.
 - A field for a number keeps all of its keys, so no shortcut works there, and Ctrl+Z undoes the typing.
 
 **The passage** runs From one beat To another, both included. A typed end is taken at Enter, or on leaving its field. If one end passes the other, the other follows it.
@@ -108,10 +115,10 @@ These must always hold:
 - Building a chain also replaces the band's pegs, and takes the tempo of the taps. Building it again keeps a tempo that you've just chosen with the slider. Undo brings the old song back.
 - A chain whose last person has no string may begin with beats that never come back. They're reported as a lead-in, and aren't counted in the loop. The loop is that of the hands, so the music may repeat sooner.
 - Changing the chain makes the hands that are showing its new start. Someone who is removed loses their squeeze and string, but their pegs come back if they do.
-- The music waits up to three seconds for the browser to start its sound, or to bring it back after a phone call, and then goes on in silence until it does. If the sound was suspended, the note of a tap or of **One beat** waits only 100 ms.
+- The music waits up to three seconds for the browser to start its sound, or to bring it back after a phone call, and then goes on in silence until it does. If the sound was suspended, the note of a tap, of **One beat** or of going to a beat waits only 100 ms.
 
 ## The code
 
-In site/src, rules/ has the plain functions and their claims, sound/ the synthesis, and views/ the markup and styles. studio.stet has the song and plays it, tapping.stet has the rhythm that's being entered, undoing.stet has the history of both, and keeping.stet saves and shares.
+In site/src, rules/ has the plain functions and their claims, sound/ the synthesis and the recorder, and views/ the markup and styles. studio.stet has the song and plays it, tapping.stet has the rhythm that's being entered, undoing.stet has the history of both, keeping.stet saves and shares, and downloading.stet gives the files.
 
-It uses Stet's look, icons, menus, dialog, toasts, tooltips, shortcuts and undo. The pegboard doesn't use extra/data_table, because its columns have to line up under the people, and it has nothing to sort or filter. Saving doesn't use storage.slot, because that would change one tab's song or rhythm when another saves.
+It uses Stet's look, icons, menus, dialog, toasts, tooltips, shortcuts, list_keys and undo. The pegboard doesn't use extra/data_table, because its columns have to line up under the people, and it has nothing to sort or filter. The passage doesn't use widgets/range_slider, because a thumb can't pick one beat in 100,000, or push the other along. Saving doesn't use storage.slot, because that would change one tab's song or rhythm when another saves.
