@@ -43,6 +43,7 @@ hgroup { display: flex; flex-wrap: wrap; align-items: baseline; gap: 0 1rem; }
 h1 { color: var(--squeeze); font-size: 1.9rem; font-style: italic; }
 h2 { font-size: 1.2rem; }
 main { display: grid; grid-template-columns: minmax(0, 1fr) 20rem; align-items: start; gap: 1rem; }
+dialog { width: 46rem; max-width: calc(100vw - 2rem); }
 button { touch-action: manipulation; }
 
 .panel { border: 1px solid var(--border); border-radius: 1rem; background: var(--card); }
