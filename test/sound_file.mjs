@@ -39,7 +39,7 @@ for (const canStop of [true, false]) {
     for (const ear of await earsOfFile(tab)) {
       assert.equal(ear.length, 220_500);
       assertStrikes(ear, [0, 0.75]);
-      const [first, second] = [0, 0.75].map((at) => peak(ear.subarray(at * rate, (at + 0.1) * rate)));
+      const [first, second] = [ear.subarray(0, rate / 2), ear.subarray(rate / 2)].map(peak);
       assert.ok(Math.abs(first / second - 1) < 0.05, `the first is ${first}, and then ${second}`);
       assert.equal(peak(ear.subarray(-rate / 10)), 0);
     }
@@ -79,11 +79,12 @@ test("a file sounds like the page, sample for sample", async (t) => {
   });
 });
 
+const offline = "OfflineAudioContext.prototype";
 const faults = {
   "can't be set up": `window.OfflineAudioContext = class { constructor() { throw new Error(); } }`,
-  "can't be rendered": `OfflineAudioContext.prototype.startRendering = () => Promise.reject(new Error())`,
-  "stops part way": `OfflineAudioContext.prototype.resume = () => Promise.reject(new Error())`,
-  "can't be copied out": `AudioBuffer.prototype.copyFromChannel = () => { throw new RangeError(); }`,
+  "can't be rendered": `${offline}.startRendering = () => Promise.reject(new Error())`,
+  "stops part way": `${offline}.resume = () => Promise.reject(new Error())`,
+  "can't be copied out": `AudioBuffer.prototype.copyFromChannel = () => { throw new Error(); }`,
 };
 
 for (const [fault, breakBrowser] of Object.entries(faults)) {

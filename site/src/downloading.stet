@@ -46,8 +46,9 @@ fn file_name(passage: Passage, extension: Str) -> Text {
 }
 
 fn report_too_long(song: Song) {
+  count = most_beats(song.tempo).with_commas()
   toasts.show(
-    "This passage is over {longest_minutes} minutes long, which is too much for sound. At this tempo, {most_beats(song.tempo).with_commas()} beats would fit.",
+    "A sound can't be over {longest_minutes} minutes. At this tempo, {count} beats would fit.",
     kind: :warning,
     duration: 10s,
   )
