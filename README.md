@@ -49,7 +49,7 @@ No proof covers what's drawn, or the sound itself. These are only tested:
 
 The limits on a row's size, a rhythm's length, a beat's number and the tempo are in their types, and are checked at run time wherever they aren't proved. A link or a saved song is refused if it's cut short or a size, tempo or choice is out of range, but a wrong digit may just give another song.
 
-Nobody has yet judged the sound by ear. A slow device may drag with 16 people at the fastest tempo. Five minutes of sound took 10 to 20 seconds to make on a desktop machine, and need over 160 MB.
+Nobody has yet judged the sound by ear. A slow device may drag with 16 people at the fastest tempo. Five minutes of sound took 10 to 20 seconds to make on four cores, and the tab then used about 450 MB.
 
 ## Finding a passage, and taking it away
 
