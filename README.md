@@ -8,6 +8,10 @@ It's written in Stet, whose pages are experimental, and it has only been tried i
     stet test     # add --scripts to listen to the built page too, which needs Node and Chromium
     stet prove
 
+## An open question
+
+**What should happen to a rhythm that needs more than 16 people?** The pad holds 32 steps, the stage holds 16 people, and a built chain has to play every step. About a third of all 32-step rhythms need more people than that, and nearly all do if they're made to repeat, such as a son clave and then a rumba clave. For now the page says so and won't build them. Building them would take a stage of up to 32.
+
 ## How to play
 
 - Press **Play**, or pick something from **Tunes** or **Surprise me**.
@@ -50,6 +54,20 @@ No proof covers what's drawn, or the sound itself. These are only tested:
 The limits on a row's size, a rhythm's length, a beat's number and the tempo are in their types, and are checked at run time wherever they aren't proved. A link or a saved song is refused if it's cut short or a size, tempo or choice is out of range, but a wrong digit may just give another song.
 
 Nobody has yet judged the sound by ear. A slow device may drag with 16 people at the fastest tempo. Five minutes of sound took 10 to 20 seconds to make on four cores, and the tab then used about 450 MB.
+
+## A rhythm of two bars
+
+These must always hold:
+
+- A built chain plays every step that was entered. The page never builds just a part of a rhythm, or lets one wander that was made to repeat.
+- A rhythm of 16 steps or fewer always has a chain, which is the one that it had when the pad held 16.
+- A rhythm or a song that was saved when the pad held 16 opens as it was.
+
+**The pad** holds up to 32 steps, as two bars of 16 with a line between them. At 1280 by 800, Build shows without scrolling.
+
+- Taps that fall after step 32 are left out, and the pad says so. A pause of over two seconds starts a new rhythm.
+- If no chain of up to 16 people plays the rhythm, the line under the steps says so, and Build is disabled. If it's only the repeat that needs more people, the line says that. The rhythm is still saved, and can be changed and undone like any other.
+- The score marks all of a built rhythm's steps. "On its own" follows them where there's room for it, which is after 25 steps or fewer.
 
 ## Finding a passage, and taking it away
 
@@ -110,7 +128,6 @@ These must always hold:
 ## What the brief left open
 
 - The last person is the one who plays a tapped rhythm. The first person may have a string of their own, and a chain has at least one person.
-- A rhythm has up to 16 steps, since a longer one may need more than the 16 people who fit. The page says so if it leaves taps out. A pause of over two seconds starts a new rhythm.
 - Of the chains that are equally short, it picks one whose last person is tied, and then the one with the fewest strings.
 - Building a chain also replaces the band's pegs, and takes the tempo of the taps. Building it again keeps a tempo that you've just chosen with the slider. Undo brings the old song back.
 - A chain whose last person has no string may begin with beats that never come back. They're reported as a lead-in, and aren't counted in the loop. The loop is that of the hands, so the music may repeat sooner.
