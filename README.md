@@ -32,7 +32,7 @@ These are proved, for every chain of 1 to 16 people and every rhythm of 1 to 16 
 | The loop length is the true repeat. | After any lead-in, the hands come back after exactly that many beats, for ever, and never sooner. The search always gives an answer. A beat's place in the loop is right, and so is whether the squeezes run out. | The report's words, its time and its picture are tested. | cycle.stet |
 | The loop is that of the chain that's playing. | The song, the playhead and the loop are always of one chain, whatever a handler does. | That the stage and the report draw them is tested, and so is which song Undo brings back. | performance.stet |
 | **Tie the longest loop** does. | No chain of that size has a longer loop than the one that it returns. | Each candidate is checked as it runs, and it panics if none passes. That one always does is only tested. | cycle.stet |
-| A built chain reproduces every entered step. | Its last person plays each hit and rest in order, and no chain of fewer people could. If it's made to repeat, it's then back at its start, and it's the shortest chain that is. Of those that are equally short, it has a tied last person if any has, and then the fewest strings. There's always an answer. | It starts from the steps, and not from the taps. | rhythm.stet |
+| A built chain reproduces every entered step. | Its last person plays each hit and rest in order, and no chain of fewer people could. If it's made to repeat, it's then back at its start, and it's the shortest chain that is. Of those that are equally short, it has a tied last person if any has, then the fewest strings, and then those nearest the front. There's always an answer. | It starts from the steps, and not from the taps. | rhythm.stet |
 | The band plays that rhythm. | With the band that's built for it, the woodblock has a note on each hit, and no instrument has one in a rest. | That the button opens this chain and band at the first step, and that the notes reach the speaker, is tested. | arranging.stet |
 | An instrument follows its pegs. | It has one note on a beat just when its choice of hands squeeze and it isn't muted, and otherwise none. The note is in its range. | Which note a bell picks is tested. | band.stet |
 | Going to a beat gives the hands that playing would have reached. | For any beat from 1 to 100,000, they're the starting hands moved on by one beat fewer than that. The song and the passage stay as they were. | Reading the typed number, which column is which beat, and what then sounds are tested. | performance.stet |
@@ -128,7 +128,7 @@ These must always hold:
 ## What the brief left open
 
 - The last person is the one who plays a tapped rhythm. The first person may have a string of their own, and a chain has at least one person.
-- Of the chains that are equally short, it picks one whose last person is tied, and then the one with the fewest strings.
+- Of the chains that are equally short, it picks one whose last person is tied, then one with the fewest strings, and then the one whose strings are nearest the front, comparing from the back.
 - Building a chain also replaces the band's pegs, and takes the tempo of the taps. Building it again keeps a tempo that you've just chosen with the slider. Undo brings the old song back.
 - A chain whose last person has no string may begin with beats that never come back. They're reported as a lead-in, and aren't counted in the loop. The loop is that of the hands, so the music may repeat sooner.
 - Changing the chain makes the hands that are showing its new start. Someone who is removed loses their squeeze and string, but their pegs come back if they do.

@@ -25,11 +25,14 @@ pub spec fn plays(chain: Chain, rhythm: [Bool], ending: Ending) -> Bool {
   }) and (ending == :wander or later(chain, rhythm.size) == chain)
 }
 
-// Between chains of one size, a tied last person comes first, and then having fewer strings.
+// Between chains of one size, a tied last person comes first, then having fewer strings, and then
+// having them nearer the front. That leaves no ties, so these claims allow a rhythm just one chain.
 spec fn is_tied_as_well(chain: Chain, other: Chain) -> Bool {
   keeps_going = chain.tied.has(chain.size - 1)
   if keeps_going != other.tied.has(other.size - 1) { return keeps_going }
-  chain.tied.bits.count_ones() <= other.tied.bits.count_ones()
+  (strings, other_strings) = (chain.tied.bits.count_ones(), other.tied.bits.count_ones())
+  if strings != other_strings { return strings < other_strings }
+  chain.tied.bits <= other.tied.bits
 }
 
 pub fn shortest_chain(rhythm: Rhythm, ending: Ending) -> Chain {
@@ -69,6 +72,7 @@ fn best_chain_of(size: Headcount, rhythm: Rhythm, ending: Ending) -> Chain? {
   squeezing = opening_hands(size, rhythm)
   var best: Chain? = none
   for strings in 0..group_count(size) {
+    invariant if best is some(chain) { chain.tied.bits < strings }
     invariant every other: Chain {
       if other.size == size and other.squeezing == squeezing and other.tied.bits < strings {
         if plays(other, rhythm, ending) { best is some(chain) and is_tied_as_well(chain, other) }

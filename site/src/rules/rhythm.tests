@@ -55,6 +55,11 @@ test "a tied last person is worth more strings, and after that the fewest are ch
   expect shortest_chain(marks("x..x"), :wander) == chain_of("..x", "..x")
 }
 
+test "of chains with as many strings, the one whose strings are nearest the front is chosen" {
+  // The other string could be from person 2 or 3.
+  expect shortest_chain(marks("xxxx."), :wander) == chain_of("xxxx", "x..x")
+}
+
 test "a wandering chain is as short as Berlekamp-Massey's" (rhythm: Rhythm) {
   chain = shortest_chain(rhythm, :wander)
   expect last_hand(chain, rhythm.size) == sketch_of(rhythm)
