@@ -48,7 +48,7 @@ test "holding P doesn't pause the music again" {
 test "the help opens and closes" {
   tab = open_tab("/")
   tab.click("How it works")
-  for words in ["Tap a rhythm", "press its column", "Download MIDI", "Download sound"] {
+  for words in ["Tap a rhythm", "32 steps", "press its column", "Download MIDI", "Download sound"] {
     expect tab.has_text(role(:dialog), words)
   }
 

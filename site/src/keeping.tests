@@ -193,7 +193,7 @@ test "a saved rhythm keeps its meaning, and a damaged one gives an empty pad bes
     saved[..saved.size - 1],
     saved.replace("90", "601"),
     saved.replace("repeat", "rewind"),
-    saved.replace("true,", "true,".repeat(16)),
+    saved.replace("true,", "true,".repeat(32)),
   ] {
     tab.store(:local, "rhythm", damaged)
     tab.reload()

@@ -3,7 +3,7 @@ import ./keeping
 import ./rules/arranging { Arrangement, arrange }
 import ./rules/chain { Chain }
 import ./rules/draft { Draft }
-import ./rules/rhythm { Ending, Rhythm, max_steps }
+import ./rules/rhythm { Ending, Rhythm, max_steps, shortest_chain }
 import ./rules/song { Song }
 import ./rules/taps { Taps }
 import ./sound/speaker { Speaker }
@@ -26,7 +26,16 @@ pub var is_cut_short = false
 var is_tempo_new = @draft.tempo is not none
 
 pub live entry = Entry { draft: @draft, is_tempo_new: @is_tempo_new }
-pub live found = Rhythm.of(@draft.steps).map(rhythm => arrange(rhythm, @draft.ending))
+live rhythm = Rhythm.of(@draft.steps)
+
+// This is none if the pad is empty, or if the draft needs more people than fit.
+pub live found = if @rhythm is some(rhythm) { arrange(rhythm, @draft.ending) } else { none }
+
+// Whether the draft has no chain only because it's made to repeat.
+pub live fits_only_once = @found is none
+  and @draft.ending == :repeat
+  and @rhythm is some(rhythm)
+  and shortest_chain(rhythm, :wander) is not none
 
 // The rhythm that the chain on the stage was built from. It's empty once that chain is changed.
 pub live staged_steps: List<Bool> = if @built is some(built) and built.chain == studio.start {

@@ -203,7 +203,7 @@ fn Model.make(edit self, move: Move, tab: BrowserTab, edit dice: random.Rng) {
         pad.steps = "{steps[..at]}{if steps[at] == 'x' { "." } else { "x" }}{steps[at + 1..]}"
       })
     }
-    :rest => if size < 16 {
+    :rest => if size < 32 {
       tab.click("Add a rest")
       @change_pad(pad => pad.steps += ".")
     }

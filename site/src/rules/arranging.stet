@@ -12,14 +12,16 @@ pub fn watching(trigger: Trigger, people: [Person]) -> Part {
 
 pub data Arrangement { chain: Chain, band: Band }
 
-// The shortest chain for a rhythm, and a band that makes it heard.
-pub fn arrange(rhythm: Rhythm, ending: Ending) -> Arrangement {
-  claim result.chain == shortest_chain(rhythm, ending)
-  claim every beat in 0..rhythm.size {
-    sounds_step(result.band, later(result.chain, beat), rhythm[beat])
+// The shortest chain for a rhythm, if it has one, and a band that makes it heard.
+pub fn arrange(rhythm: Rhythm, ending: Ending) -> Arrangement? {
+  claim result?.chain == shortest_chain(rhythm, ending)
+  claim if result is some(found) {
+    every beat in 0..rhythm.size {
+      sounds_step(found.band, later(found.chain, beat), rhythm[beat])
+    }
   }
 
-  chain = shortest_chain(rhythm, ending)
+  chain = try shortest_chain(rhythm, ending)
   Arrangement { chain, band: band_led_by_last(chain.size) }
 }
 

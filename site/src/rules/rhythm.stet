@@ -9,11 +9,11 @@ import ./group { Group, Headcount, group_count, max_people }
 
 part rhythm_lemmas
 
-// Each step is a hit or a rest. A rhythm never needs more people than it has steps, so every one of
-// these has a chain.
+// Each step is a hit or a rest.
 pub type Rhythm = List<Bool> where 1 <= it.size <= max_steps
 
-pub const max_steps = max_people
+pub const steps_in_bar = 16
+pub const max_steps = 2 * steps_in_bar
 
 // After the rhythm, a chain may go wherever its strings lead, or it may have to start again.
 pub type Ending = wander | repeat
@@ -35,29 +35,36 @@ spec fn is_tied_as_well(chain: Chain, other: Chain) -> Bool {
   chain.tied.bits <= other.tied.bits
 }
 
-pub fn shortest_chain(rhythm: Rhythm, ending: Ending) -> Chain {
-  claim plays(result, rhythm, ending)
+// A rhythm never needs more people than it has steps, but a long one may need more than fit on the
+// stage. It then has no chain.
+pub fn shortest_chain(rhythm: Rhythm, ending: Ending) -> Chain? {
+  claim if result is some(chain) { plays(chain, rhythm, ending) }
+  claim if rhythm.size <= max_people { result is not none }
   claim every other: Chain {
-    if plays(other, rhythm, ending) { other.size >= result.size }
+    if plays(other, rhythm, ending) { result is some(chain) and other.size >= chain.size }
   }
 
   claim every other: Chain {
-    if other.size == result.size and plays(other, rhythm, ending) { is_tied_as_well(result, other) }
+    if result is some(chain) and other.size == chain.size and plays(other, rhythm, ending) {
+      is_tied_as_well(chain, other)
+    }
   }
 
   claim terminates
   claim never panics
 
-  for size in 1..rhythm.size {
+  for size in 1..=max_people {
     // Every smaller size has been ruled out, so the first chain that's found is the shortest.
+    invariant size <= rhythm.size
     invariant every other: Chain {
       if plays(other, rhythm, ending) { other.size >= size }
     }
 
+    if size == rhythm.size { return ring_of(rhythm) }
     if best_chain_of(size, rhythm, ending) is some(chain) { return chain }
   }
 
-  ring_of(rhythm)
+  none
 }
 
 fn best_chain_of(size: Headcount, rhythm: Rhythm, ending: Ending) -> Chain? {
@@ -139,6 +146,7 @@ fn opening_hands(size: Headcount, rhythm: Rhythm) -> Group {
 
 // One person for each step, who pass the rhythm round and round.
 fn ring_of(rhythm: Rhythm) -> Chain {
+  proved require rhythm.size <= max_people
   claim result.size == rhythm.size and plays(result, rhythm, :repeat)
 
   size = rhythm.size

@@ -9,7 +9,8 @@ fn tap_at(times_ms: [Int]) -> Transcript {
 fn steps_at(times_ms: [Int]) -> Text { sketch_of(tap_at(times_ms).steps) }
 
 test "well-known rhythms are recognized at any speed, though the taps wobble" {
-  sketch = each("xxxx", "x.xxx.x...x.x", "x..x..x...x.x", "xxx.xxx", "x.xx.xx.x")
+  two_bars = "x..x..x...x.x...x..x...x..x.x"
+  sketch = each("xxxx", "x.xxx.x...x.x", "x..x..x...x.x", "xxx.xxx", "x.xx.xx.x", two_bars)
   beat = each(140, 200, 260, 400)
   wobbles = [0, 14, -9, 6, -15, 11, -4]
   var times = List<Int>()
@@ -30,10 +31,11 @@ test "a long pause starts again, and two fingers count once" {
   expect steps_at([0, 10, 300, 300, 600]) == "xxx"
 }
 
-test "taps after the sixteenth step are left out, and that's reported" {
-  expect not tap_at(List.filled_by(16, at => at * 200)).is_cut_short
-  expect tap_at(List.filled_by(each(17, 40), at => at * 200)).is_cut_short
-  expect steps_at([0, 600, 1200, 2000, 2400, 3200]) == "x..x..x...x.x..."
+test "taps after step 32 are left out, and that's reported" {
+  expect not tap_at(List.filled_by(32, at => at * 200)).is_cut_short
+  expect tap_at(List.filled_by(each(33, 80), at => at * 200)).is_cut_short
+  expect steps_at([0, 600, 1200, 2000, 2400, 3200, 3800, 4400, 5200, 5600, 6400])
+    == "x..x..x...x.x...".repeat(2)
 }
 
 type Gap = Int where 50 <= it <= 2000

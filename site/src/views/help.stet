@@ -26,8 +26,10 @@ pub view Help(on.close) {
       </p>
       <p>
         <strong>"Your rhythm. "</strong>
-        "Tap up to 16 steps, and the page finds the fewest people who can pass that rhythm to "
-        "the last hand in the row. Building their chain sets the band to follow that hand."
+        "Tap up to 32 steps, which is two bars, and the page finds the fewest people who can pass "
+        "that rhythm to the last hand in the row. Building their chain sets the band to follow "
+        "that hand. A rhythm of over one bar may need more than the 16 people who fit, above all "
+        "if they have to repeat it, and then it can't be built."
       </p>
       <p>
         <strong>"Finding a passage. "</strong>

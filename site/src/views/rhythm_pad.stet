@@ -2,6 +2,7 @@
 import icons
 import ../rules/chain { Chain }
 import ../rules/cycle { falls_silent, find_cycle }
+import ../rules/group { max_people }
 import ../rules/rhythm { max_steps }
 import ../tapping
 import ./icon_button { IconButton }
@@ -24,6 +25,10 @@ pub view RhythmPad() {
     <p class="finding" role="status">
       if tapping.found is some(found) {
         {describe(found.chain)}
+      } else if tapping.fits_only_once {
+        "Repeating that takes more than the {max_people} people who fit. They can play it once."
+      } else if not tapping.draft.steps.is_empty() {
+        "That takes more than the {max_people} people who fit. Change or remove some steps."
       } else {
         "Tap at your own pace, press the steps, or try "
         <button class="link" on.click={tapping.enter_example()}>"Shave and a Haircut"</button>

@@ -67,9 +67,34 @@ test "tapping pauses the music, and a pause or Clear starts a new rhythm" {
 
 test "the player is told when there are too many taps" {
   tab = open_tab("/")
-  tap_out(tab, "xx.".repeat(7))
-  expect draft(tab) == "xx.xx.xx.xx.xx.x" and tab.is_disabled("Add a rest")
-  expect tab.is_visible("Only the first 16 steps were kept.")
+  tap_out(tab, "xx.".repeat(12))
+  expect draft(tab) == "xx.".repeat(10) + "xx" and tab.is_disabled("Add a rest")
+  expect tab.is_visible("Only the first 32 steps were kept.")
+}
+
+test "a rhythm that needs more people than fit is kept, but can't be built until it's changed" {
+  tab = open_tab("/")
+  if each(false, true) { tab.click("Make them repeat it") }
+  step = each(17, 32)
+  tab.click("Step {step}")
+  tab.reload()
+  expect draft(tab) == ".".repeat(step - 1) + "x" and tab.is_disabled("Build the shortest chain")
+  expect text_of(tab, ".finding")
+    == "That takes more than the 16 people who fit. Change or remove some steps."
+  tab.click("Remove the last step")
+  expect tab.is_enabled("Build the shortest chain")
+  tab.click("Undo")
+  expect draft(tab).size == step and tab.is_disabled("Build the shortest chain")
+}
+
+test "a rhythm that fits only if it isn't repeated says so" {
+  tab = open_tab("/")
+  for button in ["Step 16", "Add a rest", "Make them repeat it"] { tab.click(button) }
+  expect text_of(tab, ".finding")
+    == "Repeating that takes more than the 16 people who fit. They can play it once."
+  expect tab.is_disabled("Build the shortest chain")
+  for button in ["Make them repeat it", "Build the shortest chain"] { tab.click(button) }
+  expect tab.is_visible("16 people")
 }
 
 test "a key that's held on the pad taps once, and so does a finger" {
