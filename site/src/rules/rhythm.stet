@@ -87,7 +87,7 @@ fn best_chain_of(size: Headcount, rhythm: Rhythm, ending: Ending) -> Chain? {
     }
 
     chain = Chain { size, squeezing, tied: Group { bits: u16(strings) } }
-    if not can_play(chain, rhythm, ending) { continue }
+    if goes_astray(chain, rhythm) or not can_play(chain, rhythm, ending) { continue }
     if best is some(rival) and drawbacks(rival) <= drawbacks(chain) { continue }
     best = chain
   }
@@ -105,6 +105,30 @@ fn best_chain_of(size: Headcount, rhythm: Rhythm, ending: Ending) -> Chain? {
 // fewer strings is easier to follow.
 fn drawbacks(chain: Chain) -> (Bool, Int) {
   (not chain.tied.has(chain.last_person()), chain.tied.count())
+}
+
+// Each step after the opening begins with the first person, so most wrong strings show in a beat or
+// two. Waiting for the mistake to reach the last person would hold up the music.
+fn goes_astray(chain: Chain, rhythm: Rhythm) -> Bool {
+  claim if result { not plays(chain, rhythm, :wander) }
+
+  // Empty hands never play a hit, and a long run of rests would be slow to show that.
+  if chain.squeezing.is_empty() {
+    hit = rhythm.find(true) else return false
+    proof stays_silent(chain, hit)
+    return true
+  }
+
+  var now = chain
+  for step in chain.size..rhythm.size {
+    invariant now == later(chain, step - chain.size)
+
+    now = now.next()
+    proof first_squeeze_travels(chain, step - chain.size + 1, chain.size - 1)
+    if now.squeezing.has(0) != rhythm[step] { return true }
+  }
+
+  false
 }
 
 fn can_play(chain: Chain, rhythm: Rhythm, ending: Ending) -> Bool {

@@ -7,6 +7,21 @@ proof fn squeeze_travels(chain: Chain, from: Int, beats: Int) {
   if beats > 0 { squeeze_travels(chain, from, beats - 1) }
 }
 
+// What the first person does on any beat goes down the row too.
+proof fn first_squeeze_travels(chain: Chain, beat: Int, person: Int) {
+  require beat >= 0 and 0 <= person < chain.size
+  claim later(chain, beat + person).squeezing.has(person) == later(chain, beat).squeezing.has(0)
+
+  if person > 0 { first_squeeze_travels(chain, beat, person - 1) }
+}
+
+proof fn stays_silent(chain: Chain, beats: Int) {
+  require chain.squeezing.is_empty() and beats >= 0
+  claim later(chain, beats).squeezing.is_empty()
+
+  if beats > 0 { stays_silent(chain, beats - 1) }
+}
+
 // Whatever its strings are, a chain begins by playing the hands that it starts with, back to front.
 proof fn opening_is_played(chain: Chain) {
   claim every beat in 0..chain.size {
