@@ -15,3 +15,8 @@ p { margin: 0; }
 }
 .progress { margin-top: 0.5rem; font-variant-numeric: tabular-nums; }
 .verdict { min-height: 2lh; }
+
+/* In a short window, this leaves room below for the rhythm's Build button. */
+@media (width > 70rem) and (height < 56rem) {
+  .report { grid-template-columns: 9rem minmax(0, 1fr); gap: 0.35rem; padding-block: 0.6rem; }
+}

@@ -18,6 +18,7 @@ h2, p { margin: 0; }
 .pad strong { color: #ffbe9f; font-size: 1.2rem; }
 
 .steps { display: grid; grid-template-columns: repeat(8, 1fr); gap: 0.25rem; }
+.steps hr { grid-column: 1 / -1; margin: 0.1rem 0; border: none; border-top: 2px solid #ffa176; }
 .step {
   height: 1.9rem;
   border: 1px dashed var(--input);
@@ -34,3 +35,9 @@ h2, p { margin: 0; }
 .step-count span { width: 4.6rem; text-align: center; }
 .clear { margin-left: auto; }
 .finding { min-height: 2lh; }
+
+/* Under the report in a short window, Build still has to show. The steps keep their size. */
+@media (width > 70rem) and (height < 56rem) {
+  .rhythm { gap: 0.4rem; padding-block: 0.6rem; }
+  .pad { height: 3.7rem; }
+}

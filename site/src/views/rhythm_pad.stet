@@ -3,7 +3,7 @@ import icons
 import ../rules/chain { Chain }
 import ../rules/cycle { falls_silent, find_cycle }
 import ../rules/group { max_people }
-import ../rules/rhythm { max_steps }
+import ../rules/rhythm { max_steps, steps_in_bar }
 import ../tapping
 import ./icon_button { IconButton }
 import ./wording { count_of_beats }
@@ -83,6 +83,7 @@ view Steps() {
 
   <div class="steps">
     for step in 0..max_steps {
+      if step == steps_in_bar { <hr aria-label="The second bar"/> }
       <button
         class="plain step"
         class.entered={step < steps.size}

@@ -132,6 +132,36 @@ test "on a phone, building a chain brings the stage into view" {
   expect -1.0 <= tab.bounding_box(css(".stage")).y < 400.0
 }
 
+test "two bars of steps are as large as one bar was, with a line between them" {
+  tab = open_tab("/")
+  (width, step_width) = each((1280, 31.8), (390, 38.5), (320, 29.8))
+  tab.resize(width, 800)
+  steps = tab.bounding_boxes(css(".step"))
+  expect steps.size == 32 and steps.all(step => step.width >= step_width and step.height >= 30.3)
+  line = tab.bounding_box(css(".steps hr"))
+  expect line.height >= 1.0 and line.width > 8.0 * step_width
+  expect steps[..16].all(step => step.y + step.height < line.y)
+  expect steps[16..].all(step => step.y > line.y + line.height)
+  expect not tab.overflows_horizontally(css("html"))
+}
+
+fn shows_build(tab: BrowserTab) -> Bool {
+  (page, build) = (tab.bounding_box(css(".page")), tab.bounding_box("Build the shortest chain"))
+  build.y + build.height - page.y <= 800.0
+}
+
+test "at 1280 by 800, Build shows without scrolling, whatever the pad and the report say" {
+  // These have the longest loop, a long lead-in to silence, and a lead-in to a loop.
+  chain = each("16.1.46080", "16.1.0", "16.1.3")
+  tab = open_tab("/?song={chain}.0.60-0.0.0-0.0.0-0.0.0-8.0.0-0.0.0-0.0.0")
+  tab.resize(1280, 800)
+  expect tab.is_visible("16 people") and shows_build(tab)
+  for button in ["Step 16", "Add a rest", "Make them repeat it", "Step 16", "Step 32"] {
+    tab.click(button)
+    expect shows_build(tab)
+  }
+}
+
 test "building again keeps a tempo that the player has chosen since" {
   tab = open_tab("/")
   tap_out(tab, "x.xx")
