@@ -7,6 +7,9 @@ import ../tapping
 
 const page_size = 32
 
+// How many columns a label needs on a phone.
+const label_columns = 7
+
 // Each instrument has a line, in pixels from the top, and a bell's higher notes climb above it.
 table line_of(instrument: Instrument) -> Int {
   :chime     => 46
@@ -104,8 +107,10 @@ view Notehead(note: Note) {
 
 view TappedPart(step_count: Int) {
   <rect class="tapped" width="{across(step_count)}%" height="100%"/>
-  if step_count >= 7 { <text class="yours" x="6" y="13">"Your rhythm"</text> }
-  <text class="yours" x="{across(step_count)}%" dx="6" y="13">"On its own"</text>
+  if step_count >= label_columns { <text class="yours" x="6" y="13">"Your rhythm"</text> }
+  if page_size - step_count >= label_columns {
+    <text class="yours" x="{across(step_count)}%" dx="6" y="13">"On its own"</text>
+  }
 }
 
 // Marks the beats on which the loop starts.
