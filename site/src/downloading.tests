@@ -1,6 +1,6 @@
 import test_tabs { BrowserTab, TestFile, css, open_tab, wait }
-import ./playing { choose, lead_in_link, pick }
-import ./reading { whereabouts }
+import ./playing { choose, enter, lead_in_link, pick }
+import ./reading { draft, text_of, tied, whereabouts }
 import ./rules/midi_reading { summary_of, tracks_of }
 import ./sound/listening { FakeSpeaker, heard }
 import ./sound/speaker { Speaker }
@@ -65,6 +65,20 @@ test "a built rhythm's file has notes on its hits, and in none of its rests" {
   expect tracks.first_where(track => track.name == "Woodblock")?.notes
     == hits.map(tick => (76, tick))
   expect tracks.all(track => track.end == 3360 and track.notes.all(note => hits.has(note.1)))
+}
+
+test "a rhythm of 24 steps outlasts a reload, and all of it is in its file" {
+  tab = open_tab("/")
+  enter(tab, "x.xxx.x...x.x...x.xxx.x.")
+  tab.reload()
+  expect draft(tab) == "x.xxx.x...x.x...x.xxx.x."
+  tab.click("Build the shortest chain")
+  expect tab.is_visible("12 people") and tied(tab) == "1 11 12"
+  expect text_of(tab, ".length") == "22 beats"
+  choose(tab, 1, 24)
+  hits: List<Int> = [0, 480, 720, 960, 1440, 2400, 2880, 3840, 4320, 4560, 4800, 5280]
+  expect tracks_of(midi_from(tab).body).first_where(track => track.name == "Woodblock")?.notes
+    == hits.map(tick => (76, tick))
 }
 
 test "downloading neither stops nor moves the music" {

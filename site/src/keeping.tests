@@ -201,6 +201,29 @@ test "a saved rhythm keeps its meaning, and a damaged one gives an empty pad bes
   }
 }
 
+test "Shave and a Haircut has the chain that it had when the pad held one bar"
+    with test_tabs, Speaker = FakeSpeaker {} {
+  tab = open_tab("/")
+  for button in ["Shave and a Haircut", "Build the shortest chain"] { tab.click(button) }
+  expect tab.is_visible("14 steps") and tab.is_visible("8 people")
+  expect tied(tab) == "3 4 7 8" and text_of(tab, ".length") == "217 beats"
+}
+
+test "a song and a rhythm that were saved when the pad held one bar open as they were"
+    with test_tabs, Speaker = FakeSpeaker {} {
+  song = "8.186.204.0.320-208.3.0-240.4.0-160.3.0-128.0.0-192.3.0-136.3.0"
+  steps = "true,false,true,true,true,false,true,false,false,false,true,false,true,false"
+  ending = each("wander", "repeat")
+  tab = open_tab("/")
+  tab.store(:local, "song", song)
+  tab.store(:local, "rhythm", `{"steps":[` + steps + `],"tempo":320,"ending":"` + ending + `"}`)
+  tab.reload()
+  expect song_in(tab) == song and rhythm_in(tab) == ("x.xxx.x...x.x.", ending == "repeat")
+  tab.type("Tempo", "100")
+  tab.click("Build the shortest chain")
+  expect tab.value("Tempo") == "320"
+}
+
 test "the player is told that their rhythm can't be saved, once until saving works again" {
   tab = open_tab("/")
   warning = css("[data-kind=warning]", showing: "This browser wouldn't save your rhythm.")

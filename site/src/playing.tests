@@ -5,6 +5,9 @@ import ./rules/sketches { marks }
 // A lead-in of 2 and a loop of 2, with only the woodblock, which plays on beats 1, 4, 6 and so on.
 pub const lead_in_link = "/?song=4.9.2.0.240-0.0.0-0.0.0-0.0.0-8.0.0-0.0.0-0.0.0"
 
+// A son clave and then a rumba clave.
+pub const two_claves = "x..x..x...x.x...x..x...x..x.x..."
+
 // Taps a rhythm such as "x..x" on the pad, at 240 beats a minute.
 pub fn tap_out(tab: BrowserTab, sketch: Str) {
   for is_hit in marks(sketch) {

@@ -1,6 +1,6 @@
 import random
 import test_tabs { BrowserTab, open_tab, wait }
-import ./playing { enter, tap_out }
+import ./playing { enter, tap_out, two_claves }
 import ./reading { draft, song_in, text_of, tied }
 import ./sound/listening { FakeSpeaker, heard }
 import ./sound/speaker { Speaker }
@@ -18,6 +18,19 @@ test "one Undo brings back the rhythm that a run of taps replaced" {
     == "That takes 8 people and 4 strings. Their chain loops every 255 beats."
   tab.click("Redo")
   expect draft(tab) == "xxx"
+}
+
+test "one Undo brings back both bars, after more taps than the pad holds" {
+  tab = open_tab("/")
+  enter(tab, two_claves)
+  tap_out(tab, "x".repeat(40))
+  expect draft(tab) == "x".repeat(32) and tab.is_visible("Only the first 32 steps were kept.")
+  expect text_of(tab, ".finding")
+    == "That takes 1 person and 1 string. Their chain loops every 1 beat."
+  tab.click("Undo")
+  expect draft(tab) == two_claves
+  tab.click("Redo")
+  expect draft(tab) == "x".repeat(32)
 }
 
 test "changes to the rhythm and the song are undone in order, and the music plays on" {

@@ -1,6 +1,6 @@
 import random
 import test_tabs { BrowserTab, css, open_tab, wait }
-import ../playing { tap_out }
+import ../playing { enter, go_to, tap_out, two_claves }
 import ../reading { draft, hands, song_in, text_of, tied }
 import ../rules/sketches { marks, sketch_of }
 import ../sound/listening { FakeSpeaker, heard }
@@ -191,6 +191,50 @@ test "sixteen steps are all heard, even those that need everyone or have no hit"
   }
 
   expect build_and_listen(tab, 16) == sketch
+}
+
+test "a son clave and a rumba clave are built, and each of their steps is lit and heard in turn" {
+  tab = open_tab("/")
+  tab.type("Tempo", "240")
+  enter(tab, two_claves)
+  tab.click("Build the shortest chain")
+  expect tab.is_visible("16 people") and tied(tab) == "1 4 10 14 16"
+  expect hands(tab) == "...x.x...x..x..x" and text_of(tab, ".length") == "9,765 beats"
+  wait(125ms)
+  var count = 0
+  for step, is_hit in marks(two_claves) {
+    expect text_of(tab, ".step.current") == "{step + 1}"
+    expect heard()[count..].has("woodblock") == is_hit
+    count = heard().size
+    wait(250ms)
+  }
+
+  expect text_of(tab, ".showing") == "Beat 33" and tab.count(css(".step.current")) == 0
+  tab.click("Pause")
+  count = heard().size
+  go_to(tab, 24)
+  expect text_of(tab, ".step.current") == "24" and heard()[count..].has("woodblock")
+}
+
+test "two bars can be tapped, filled out with rests, and made to repeat" {
+  tab = open_tab("/")
+  tap_out(tab, "x..x..x...x.x...x..x..x...x.x")
+  expect draft(tab) == "x..x..x...x.x...x..x..x...x.x" and not tab.has_text(css(".pad"), "Only")
+  for _ in 0..3 { tab.click("Add a rest") }
+  expect tab.is_visible("32 steps") and tab.is_disabled("Add a rest")
+  for button in ["Make them repeat it", "Build the shortest chain"] { tab.click(button) }
+  expect tab.is_visible("16 people") and tied(tab) == "16"
+  expect text_of(tab, ".length") == "16 beats" and tab.value("Tempo") == "240"
+}
+
+test "five people can repeat a rhythm of 31 steps" {
+  tab = open_tab("/")
+  enter(tab, "x....x..x.xx..xxxxx...xx.xxx.x.")
+  tab.click("Make them repeat it")
+  expect text_of(tab, ".finding")
+    == "That takes 5 people and 2 strings. Their chain loops every 31 beats."
+  tab.click("Build the shortest chain")
+  expect tied(tab) == "3 5" and hands(tab) == "....x"
 }
 
 test "a tap just after a build starts a new rhythm" {
