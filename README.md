@@ -17,14 +17,14 @@ It's written in Stet, whose pages are experimental, and it has only been tried i
 - Press **Play**, or pick something from **Tunes** or **Surprise me**.
 - Press a number to tie that person's string, or a person to start or stop their squeeze. The panel beside them says when the chain repeats, and can tie the longest loop for you.
 - Peg the hands that each instrument watches, and choose how many have to squeeze. A bell adds up its lit pegs to pick a note. Press an instrument's name to mute it.
-- Tap a rhythm at your own pace, on the pad or the T key. Correct any step, and press **Build the shortest chain**. The chain plays your rhythm and then wanders off, unless you make it repeat.
+- Tap a rhythm of up to 32 steps at your own pace, on the pad or the T key. Correct any step, and press **Build the shortest chain**. The chain plays your rhythm and then wanders off, unless you make it repeat.
 - Go to any beat by its number, or by its column in the score. Choose a passage with **From** and **To**, and take it away with **Download MIDI** or **Download sound**.
 - **Undo** and **Redo** cover both the song and the rhythm, and the browser keeps both.
 - **Copy link** shares the song. **How it works** lists the keys.
 
 ## The rules that it keeps
 
-These are proved, for every chain of 1 to 16 people and every rhythm of 1 to 16 steps. The files are in site/src/rules.
+These are proved, for every chain of 1 to 16 people and every rhythm of 1 to 32 steps. The files are in site/src/rules.
 
 | Rule | What's proved | Where the proof stops | Where |
 |-|-|-|-|
@@ -32,7 +32,7 @@ These are proved, for every chain of 1 to 16 people and every rhythm of 1 to 16 
 | The loop length is the true repeat. | After any lead-in, the hands come back after exactly that many beats, for ever, and never sooner. The search always gives an answer. A beat's place in the loop is right, and so is whether the squeezes run out. | The report's words, its time and its picture are tested. | cycle.stet |
 | The loop is that of the chain that's playing. | The song, the playhead and the loop are always of one chain, whatever a handler does. | That the stage and the report draw them is tested, and so is which song Undo brings back. | performance.stet |
 | **Tie the longest loop** does. | No chain of that size has a longer loop than the one that it returns. | Each candidate is checked as it runs, and it panics if none passes. That one always does is only tested. | cycle.stet |
-| A built chain reproduces every entered step. | Its last person plays each hit and rest in order, and no chain of fewer people could. If it's made to repeat, it's then back at its start, and it's the shortest chain that is. Of those that are equally short, it has a tied last person if any has, then the fewest strings, and then those nearest the front. There's always an answer. | It starts from the steps, and not from the taps. | rhythm.stet |
+| A built chain reproduces every entered step. | Its last person plays each hit and rest in order, and no chain of fewer people could. If it's made to repeat, it's then back at its start, and it's the shortest chain that is. Of those that are equally short, it has a tied last person if any has, then the fewest strings, and then those nearest the front. There's always an answer for 16 steps or fewer, and a longer rhythm is refused only if no chain of up to 16 people plays it. | It starts from the steps, and not from the taps. That the page explains a refusal and disables Build is tested. | rhythm.stet |
 | The band plays that rhythm. | With the band that's built for it, the woodblock has a note on each hit, and no instrument has one in a rest. | That the button opens this chain and band at the first step, and that the notes reach the speaker, is tested. | arranging.stet |
 | An instrument follows its pegs. | It has one note on a beat just when its choice of hands squeeze and it isn't muted, and otherwise none. The note is in its range. | Which note a bell picks is tested. | band.stet |
 | Going to a beat gives the hands that playing would have reached. | For any beat from 1 to 100,000, they're the starting hands moved on by one beat fewer than that. The song and the passage stay as they were. | Reading the typed number, which column is which beat, and what then sounds are tested. | performance.stet |
@@ -47,6 +47,7 @@ No proof covers what's drawn, or the sound itself. These are only tested:
 
 - That the page shows what those functions return, and that its controls, Undo, links and saving work. Walks of random moves compare the stage, the report, the passage, and Undo of the song and the rhythm with slow models. Others check that two tabs don't lose a saved song or rhythm, that listening saves nothing, and that a rhythm keeps its tempo. In Chromium, test/copy_link.mjs tries a browser that refuses the clipboard, test/keys.mjs presses real keys on the drop-downs, test/passage_keys.mjs does so on the score and the fields for beats, and test/long_history.mjs undoes 3,000 changes.
 - Turning taps into steps. That's a guess at your beat, so the steps are shown for you to correct. Uneven tapping can fool it, and so can exact tapping of a fast rhythm that has only long gaps: at 400 beats a minute, `x...x....x` is read as three even hits.
+- The pad's layout. In Chromium, the steps are measured at widths of 320, 390 and 1280, and Build's place at 1280 by 800.
 - That the page makes sound. test/sound.mjs opens the built page in Chromium, and measures what reaches a real AudioContext's output.
 - How it sounds. The same script has Chromium render the sound on a clock of its own. Each instrument reaches both ears, each bell's notes in the Sunny scale are within a tenth of a semitone, and the whole band on every beat at the fastest tempo doesn't clip. In test/timing.mjs, notes keep their times through a late timer, a hold-up, and a simulated slow start or suspension of the sound. The other scales are checked by their notes' names.
 - The files. MIDI files of random songs are read back by a separate reader, and compared with playing from the start. test/sound_file.mjs checks when a WAV file is struck, that one is within 2% of what the page plays, and that a failure is reported. test/long_sound.mjs makes five minutes while the page is in use, and test/largest_files.mjs makes the largest file of each kind. No MIDI file has been opened in a music program.
@@ -63,7 +64,7 @@ These must always hold:
 - A rhythm of 16 steps or fewer always has a chain, which is the one that it had when the pad held 16.
 - A rhythm or a song that was saved when the pad held 16 opens as it was.
 
-**The pad** holds up to 32 steps, as two bars of 16 with a line between them. At 1280 by 800, Build shows without scrolling.
+**The pad** holds up to 32 steps, as two bars of 16 with a line between them. At 1280 by 800, Build shows without scrolling. To make room in such a window, the loop's picture and the place to tap are a little smaller, but the steps aren't.
 
 - Taps that fall after step 32 are left out, and the pad says so. A pause of over two seconds starts a new rhythm.
 - If no chain of up to 16 people plays the rhythm, the line under the steps says so, and Build is disabled. If it's only the repeat that needs more people, the line says that. The rhythm is still saved, and can be changed and undone like any other.
