@@ -26,27 +26,35 @@ It's written in Stet, whose pages are experimental, and it has only been tried i
 
 These are proved, for every chain of 1 to 16 people and every rhythm of 1 to 32 steps. The files are in site/src/rules.
 
-| Rule | What's proved | Where the proof stops | Where |
-|-|-|-|-|
-| Each squeeze moves exactly one person per beat. | After a beat, everyone but the first has what the person before them had. The first squeezes just when an odd number of strings tugged. The playhead's hands are always those of its beat. Adding or removing someone leaves the others as they were. | That the page moves the playhead once a beat is tested. | chain.stet, playhead.stet |
-| The loop length is the true repeat. | After any lead-in, the hands come back after exactly that many beats, for ever, and never sooner. The search always gives an answer. A beat's place in the loop is right, and so is whether the squeezes run out. | The report's words, its time and its picture are tested. | cycle.stet |
-| The loop is that of the chain that's playing. | The song, the playhead and the loop are always of one chain, whatever a handler does. | That the stage and the report draw them is tested, and so is which song Undo brings back. | performance.stet |
-| **Tie the longest loop** does. | No chain of that size has a longer loop than the one that it returns. | Each candidate is checked as it runs, and it panics if none passes. That one always does is only tested. | cycle.stet |
-| A built chain reproduces every entered step. | Its last person plays each hit and rest in order, and no chain of fewer people could. If it's made to repeat, it's then back at its start, and it's the shortest chain that is. Of those that are equally short, it has a tied last person if any has, then the fewest strings, and then those nearest the front. There's always an answer for 16 steps or fewer, and a longer rhythm is refused only if no chain of up to 16 people plays it. | It starts from the steps, and not from the taps. That the page explains a refusal and disables Build is tested. | rhythm.stet |
-| The band plays that rhythm. | With the band that's built for it, the woodblock has a note on each hit, and no instrument has one in a rest. | That the button opens this chain and band at the first step, and that the notes reach the speaker, is tested. | arranging.stet |
-| An instrument follows its pegs. | It has one note on a beat just when its choice of hands squeeze and it isn't muted, and otherwise none. The note is in its range. | Which note a bell picks is tested. | band.stet |
-| Going to a beat gives the hands that playing would have reached. | For any beat from 1 to 100,000, they're the starting hands moved on by one beat fewer than that. The song and the passage stay as they were. | Reading the typed number, which column is which beat, and what then sounds are tested. | performance.stet |
-| The passage follows its rules. | From is never after To. Moving one end moves the other only if it's passed. Another chain gives the lead-in and one whole loop, and no other change to the song moves the passage. | That the fields and the score show it is tested. | passage.stet, performance.stet |
-| A file holds exactly the band's notes. | The notes that both files are made from are, beat for beat, those that the band plays from From to To. An instrument's MIDI keys have a note on just the beats where it has one, and a drum's key never changes. | Which key a bell's note is, which tracks there are, the MIDI file's bytes and the sound itself are tested. | passage.stet, midi.stet |
-| A file keeps time. | The MIDI tempo is the nearest microsecond. In a sound, each beat's time is the nearest sample, four seconds follow the last, and the number of beats that would fit is exact. | That the files and the refusal use those numbers is tested. | midi.stet, wav.stet |
-| A page that was held up doesn't rush. | Each beat is set to be heard at least a whole beat after the one before, and never in the past. A timer that's up to 60 ms late doesn't move it, and the music comes straight back after a longer hold-up. | Play and Rewind start the count afresh, and it covers the million hours after that. That the page waits and strikes at those times is tested. | metronome.stet |
+Each proof is about what the page works out. That the controls ask for the right thing, and that the answer reaches the screen, the speaker or a file, is only tested. The third column gives any other gap.
 
-It's also proved, in site/src, that picking a tune or a surprise, going to a beat, moving an end of the passage and downloading write nothing to the browser's storage, and that saving a rhythm, or undoing a change to one, writes nothing but the rhythm. That the buttons call those functions is tested, and so is what Undo saves when it lands on a song.
+| Rule | What's proved | What isn't | Where |
+|-|-|-|-|
+| Each squeeze moves exactly one person per beat. | After a beat, everyone but the first has what the person before them had. The first squeezes just when an odd number of strings tugged. Adding or removing someone leaves the others as they were. | That the chain is moved once a beat is only tested. | chain.stet, playhead.stet |
+| The loop length is the true repeat. | Every chain's loop is found. After any lead-in, the hands come back after exactly that many beats, for ever, and never sooner. A beat's place in the loop is right, and so is whether the squeezes run out. | The report's words, its time and its picture are only tested. | cycle.stet |
+| The loop is that of the chain that's playing. | Whatever you press, the hands and the loop are those of the song that's open. | Which song Undo brings back is only tested. | performance.stet |
+| **Tie the longest loop** gives the longest. | No chain of that size has a longer loop than the one that it ties. | It tries strings until it has measured a loop that long. That it always finds one is only tested. | cycle.stet |
+| A built chain reproduces every step on the pad. | Its last person plays each hit and rest in order. If it's made to repeat, it's then back at its start. No chain of fewer people could do that, and the choice among equally short ones follows the rule in "What the brief left open". | Turning taps into those steps isn't proved, and can give a rhythm that you didn't tap. | rhythm.stet |
+| A rhythm is refused only if it needs more than 16 people. | If any chain of up to 16 people plays it, with the repeat if you asked for that, one is found. A rhythm of 16 steps or fewer always has one. | The reason that the page gives for a refusal is only tested. | rhythm.stet |
+| The band plays that rhythm. | With the band that's built for it, the woodblock has a note on each hit, and no instrument has one in a rest. | That Build starts at the first step, at the rhythm's tempo, is only tested. | arranging.stet |
+| An instrument follows its pegs. | Unless it's muted, it has one note on each beat where its pegged hands squeeze as you chose, such as "any" or "all". It has none on any other beat, and none outside its range. | Which note a bell picks is only tested. | band.stet |
+| Going to a beat gives the hands that playing would have reached. | That holds for any beat from 1 to 100,000, and the song and the passage stay as they were. | Reading the typed number, and which column of the score is which beat, are only tested. | performance.stet |
+| The passage follows its rules. | From is never after To. Moving one end moves the other only if it's passed. Changing the chain resets the passage to the lead-in and one whole loop, and no other change to the song moves it. | | passage.stet, performance.stet |
+| A file holds exactly the band's notes. | Both files are made from a list of just the notes that the band plays on each beat, from From to To. Sorting them by instrument for MIDI loses none and adds none. | Writing that list as a file is only tested. That includes the MIDI tracks, the bells' pitches and the sound itself. | passage.stet, midi.stet |
+| A file keeps time. | The MIDI tempo is right to the nearest microsecond. A sound's beats are timed to the nearest sample, with four seconds after the last. The number of beats that would fit in five minutes is exact. | Where each note falls in a MIDI file is only tested. | midi.stet, wav.stet |
+| A page that was held up doesn't rush. | Each beat is set to be heard at least a whole beat after the one before, and never in the past. A timer that's up to 60 ms late doesn't move it, and the music comes straight back after a longer hold-up. | It doesn't cover the gap before a fresh start, as at Play, Rewind, Build or going to a beat. Nor does it say that a slow device keeps up. | metronome.stet |
+
+Two things about saving are proved too, in site/src:
+
+- Picking a tune or a surprise, going to a beat, moving an end of the passage and downloading save nothing.
+- Saving a rhythm, or undoing a change to one, never replaces the saved song.
+
+That your song and rhythm are saved and come back is only tested, and so is what's saved when you undo a change to the song.
 
 No proof covers what's drawn, or the sound itself. These are only tested:
 
 - That the page shows what those functions return, and that its controls, Undo, links and saving work. Walks of random moves compare the stage, the report, the passage, and Undo of the song and the rhythm with slow models. Others check that two tabs don't lose a saved song or rhythm, that listening saves nothing, and that a rhythm keeps its tempo. In Chromium, test/copy_link.mjs tries a browser that refuses the clipboard, test/keys.mjs presses real keys on the drop-downs, test/passage_keys.mjs does so on the score and the fields for beats, and test/long_history.mjs undoes 3,000 changes.
-- Turning taps into steps. That's a guess at your beat, so the steps are shown for you to correct. Uneven tapping can fool it, and so can exact tapping of a fast rhythm that has only long gaps: at 400 beats a minute, `x...x....x` is read as three even hits.
+- Turning taps into steps. That's a guess at your beat, so the steps are shown for you to correct. Uneven tapping can fool it, and so can exact tapping of a rhythm that never has two hits in a row. At 400 beats a minute, `x...x....x` is read as three even hits. A long rhythm can be misread at slower speeds too: at 240, `x...x...x...x...x...x...x...x..x` is read as `x..x..x..x..x..x..x..x.x`.
 - The pad's layout. In Chromium, the steps are measured at widths of 320, 390 and 1280, and Build's place at 1280 by 800.
 - That the page makes sound. test/sound.mjs opens the built page in Chromium, and measures what reaches a real AudioContext's output.
 - How it sounds. The same script has Chromium render the sound on a clock of its own. Each instrument reaches both ears, each bell's notes in the Sunny scale are within a tenth of a semitone, and the whole band on every beat at the fastest tempo doesn't clip. In test/timing.mjs, notes keep their times through a late timer, a hold-up, and a simulated slow start or suspension of the sound. The other scales are checked by their notes' names.
