@@ -40,3 +40,43 @@ These were right:
 4. **Should a rhythm that another tab replaces be offered back, as a song is?** Open two tabs, enter 32 steps in one, and leave it. One stray T in the other replaces the saved rhythm with no notice, and Undo there saves an empty pad.
 5. **Should the "Bring it back" notices pile up?** Each tune that you pick and change adds one, and they all read the same, so you can't tell which holds your own song. At 1280 by 800, the fourth covers some of the strings' buttons. At a width of 320, the first covers Tunes, Surprise me and Copy link.
 6. **Is it all right for a slow device to drag this much?** With the processor slowed four times and no GPU, 16 people with the whole band at 600 beats a minute played 55 beats in ten seconds, in place of 100.
+
+## 2027-01-08, second review, of commit d7638f0
+
+The code is the same as in the review above, and I left its bugs and questions alone. I drove the built page in Chromium, and measured what reached the sound's output. No real phone was tried, and nothing was judged by ear.
+
+These were right:
+
+- 100 random songs against a separate model, with every trigger and scale, mutes, and pegs past the row's end: the loop, the opening passage, and the time and pitch of some 290,000 MIDI notes.
+- Every beat of a five-minute WAV file from beat 50,001, ten such downloads in a row, and downloads that overlap, that are made in a hidden window, or that are tried again after the network was down.
+- Eight minutes of the largest song at the fastest tempo, with no drift and no growth in memory, and playing in a hidden window.
+- Leaving the page and coming Back, oddly encoded links, refused and retyped ends of the passage, and the keys after the focused button is disabled.
+- Widths of 720 and 1,130, and high contrast.
+
+### Bugs, worst first
+
+**1. On a page that's just been opened, even taps on the T key can give an uneven rhythm.** It's rare on a fast machine, and usual on a slow one.
+
+- Input: open the page, click nothing, slow the processor four times in DevTools, and press T four times, 250 ms apart.
+- Right: `xxxx` at 240 beats a minute. The same taps gave `xxxx` 5 times out of 5 with the mouse on the pad, and 5 out of 5 on the T key if Rewind was clicked first. So this isn't the guess at the beat that README.md warns of.
+- Seen: wrong 5 times out of 5, as `x..x.x`, `x...xx` or `x.xx`. Shave and a Haircut at 150 ms a step was wrong 5 out of 5 too, as in `x......xxxx.....x..x`, and always right in the other two ways.
+- At full speed, eight taps 100 ms apart gave `x.xxxxxx` once in five tries, and taps 125 ms apart were always right.
+
+**2. On a touch screen, the first tap on the pad is silent, and sounds later.**
+
+- Input: open the page with touch emulated, and tap the pad four times, about a second apart, before touching anything else.
+- Right: four woodblock strikes, each with its tap, as with a mouse. A browser may hold the first back until the finger lifts, but no longer.
+- Seen: three strikes, in every try. The first tap makes no sound, even after the finger lifts, and its note comes out on top of the second tap's. After a single tap, the note waited six seconds, and came out when One beat was pressed, on a song whose band plays nothing.
+
+**3. The first note after the page is opened is much quieter than the rest.**
+
+- Input: open the page, and click the pad four times, a second apart. Or open `?song=1.1.1.0.120-0.0.0-0.0.0-0.0.0-1.0.0-0.0.0-0.0.0`, which is a woodblock on every beat, and press Play.
+- Right: strikes that are equally loud, since they're the same note, and the page has no accents.
+- Seen: the first click peaks at about 0.05 of full scale and the others at 0.28, which is some 15 dB quieter. With Play, beat 1 peaks at 0.16 and the others at 0.28. The first step of Shave and a Haircut, if Build is the first sound, peaks at 0.50, against 0.72 when it's built again.
+
+### For the owner to decide
+
+1. **Should exact taps be read exactly when two hits are in a row?** README.md's warning about exact taps names rhythms that never have two in a row, but fast ones that do are misread too. At 150 ms a step, `xx.......x.......x.......x` becomes `xx......x......x......x`. This adds to question 1 above.
+2. **Should the advice for a chain that runs out still work once it has?** On the opening song, untie strings 7 and 3, and play for three seconds. The report says "A string from the last person keeps them going." Tie it, and nobody is squeezing, even after Rewind, and the song is saved with empty hands. That follows README.md, since the hands that are showing become the start.
+3. **Should a rhythm that's made to repeat be lit each time round?** Build Shave and a Haircut with the repeat. On beat 15 it begins again, but no step is lit, and the score calls that part "On its own".
+4. **Should Build save a song that's already open?** Build a rhythm, add a person in a second tab, and press Build again in the first. The second tab's song stays saved, with no notice, though README.md says that building counts as a change.
