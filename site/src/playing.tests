@@ -16,6 +16,14 @@ pub fn tap_out(tab: BrowserTab, sketch: Str) {
   }
 }
 
+// Taps on the pad at each of these times, which count from the first.
+pub fn tap_at(tab: BrowserTab, times_ms: [Int]) {
+  for at, time in times_ms {
+    if at > 0 { wait(Duration.from_ms(time - times_ms[at - 1])) }
+    tab.click("Tap")
+  }
+}
+
 // Enters a rhythm by hand, on an empty pad.
 pub fn enter(tab: BrowserTab, sketch: Str) {
   for step, is_hit in marks(sketch) {
