@@ -45,6 +45,37 @@ test "no tap is lost without a word" (gaps: List<Gap>) {
   expect (transcript.steps.count(is_hit => is_hit) == gaps.size + 1) != transcript.is_cut_short
 }
 
+type Beat = Int where 100 <= it <= 500
+type StepCount = Int where 1 <= it <= 4
+
+// Whether a tap's nearest step is past 32, counting on from the last hit.
+fn is_late(pad: Transcript, gap: Gap) -> Bool {
+  tempo = pad.tempo else return false
+  pad.steps.size + (gap * tempo + 29_999) / 60_000 > 32
+}
+
+test "each tap either adds a hit, or is left out and changes no hit and not the tempo" (
+  beat: Beat,
+  figure: [StepCount; 3],
+  ending: List<Gap>,
+) {
+  // The player keeps to a beat for a while, and then taps anyhow.
+  steady: List<Gap> = List.filled_by(each(0, 7, 14, 31), at => beat * figure[at % 3])
+  var taps = Taps(), time = 0
+  var pad = taps.add(0.0)
+  for gap in steady + ending {
+    time += gap
+    before = replace(edit pad, taps.add(F64(time)))
+    if before.is_cut_short or is_late(before, gap) { expect pad.is_cut_short }
+    if pad.is_cut_short {
+      expect sketch_of(pad.steps) == sketch_of(before.steps).pad_end(32, '.')
+      expect pad.tempo == before.tempo
+    } else {
+      expect pad.steps.count(is_hit => is_hit) == before.steps.count(is_hit => is_hit) + 1
+    }
+  }
+}
+
 test "a pause of just two seconds is part of the rhythm, and a longer one isn't" {
   expect steps_at([0, 1000, 3000]) == "xx.x"
   expect steps_at([0, 1000, 3001]) == "x"
