@@ -69,12 +69,14 @@ Nobody has yet judged the sound by ear. A slow device may drag with 16 people at
 These must always hold:
 
 - A built chain plays every step that was entered. The page never builds just a part of a rhythm, or lets one wander that was made to repeat.
+- A tap that's left out never changes a hit or the tempo.
 - A rhythm of 16 steps or fewer always has a chain, which is the one that it had when the pad held 16.
 - A rhythm or a song that was saved when the pad held 16 opens as it was.
 
 **The pad** holds up to 32 steps, as two bars of 16 with a line between them. At 1280 by 800, Build shows without scrolling. To make room in such a window, the loop's picture and the place to tap are a little smaller, but the steps aren't.
 
-- Taps that fall after step 32 are left out, and the pad says so. A pause of over two seconds starts a new rhythm.
+- A tap is late if its nearest step is past 32, counting on from the tap before at the beat that the pad then has. It's left out, the pad is filled to 32 with rests and says so, and no later tap of the run changes the rhythm. A pause of over two seconds starts a new one.
+- A tap that isn't late may show that the beat is finer. If it would fall past step 32 at that beat, it's left out in the same way, and the pad keeps the beat that it had.
 - If no chain of up to 16 people plays the rhythm, the line under the steps says so, and Build is disabled. If it's only the repeat that needs more people, the line says that. The rhythm is still saved, and can be changed and undone like any other.
 - The score marks all of a built rhythm's steps. "On its own" follows them where there's room for it, which is after 25 steps or fewer.
 

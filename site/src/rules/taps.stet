@@ -9,45 +9,76 @@ const longest_gap_ms = 2000.0
 const shortest_gap_ms = 50.0
 
 // A run of taps. The time when it began tells it from any other.
-pub type Taps { pub readonly began_ms: F64 = 0.0, gaps_ms: List<F64> = [], latest_ms: F64? = none }
+pub type Taps {
+  pub readonly began_ms: F64 = 0.0,
+  gaps_ms: List<F64> = [],
+  latest_ms: F64? = none,
+  heard: Transcript = Transcript { steps: [] },
+}
+  claim @heard.steps.size <= max_steps
+  claim if @heard.is_cut_short { @heard.steps.size == max_steps }
 
-// One tap has no tempo. `is_cut_short` says that there were taps after the last step.
+// One tap has no tempo. `is_cut_short` says that a tap was left out, for falling after the last
+// step.
 pub data Transcript { steps: List<Bool>, tempo: Tempo? = none, is_cut_short: Bool = false }
 
 pub fn Taps.new() -> Taps { Taps {} }
 
-// Adds a tap, and returns the rhythm so far. A later tap may show that the beat is finer than it
-// seemed, so the whole rhythm is worked out again.
+// Adds a tap, and returns the rhythm so far.
 pub fn Taps.add(edit self, time_ms: F64) -> Transcript {
+  claim result == @heard
+
+  // A tap that's left out only fills the pad with rests.
+  claim if result.is_cut_short {
+    result.tempo == old @heard.tempo and every step in 0..max_steps {
+      result.steps.get(step) == some((old @heard.steps).get(step) else false)
+    }
+  }
+
+  // After that, the rhythm stays as it is until a pause starts a new one.
+  claim if old @heard.is_cut_short and old @latest_ms is some(latest) {
+    if time_ms - latest <= longest_gap_ms { result == old @heard }
+  }
+
   if @latest_ms is some(latest) and time_ms - latest <= longest_gap_ms {
     gap = time_ms - latest
-    if gap < shortest_gap_ms { return transcribe(@gaps_ms) }
-    if @gaps_ms.size < max_steps { @gaps_ms.push(gap) }
+    if gap < shortest_gap_ms { return @heard }
+    if @with_tap_after(gap) is some(longer) {
+      @gaps_ms.push(gap)
+      @heard = longer
+    } else {
+      @heard.steps.grow_by(max_steps - @heard.steps.size, false)
+      @heard.is_cut_short = true
+    }
   } else {
-    @began_ms = time_ms
-    @gaps_ms.clear()
+    self = Taps { began_ms: time_ms, heard: Transcript { steps: [true] } }
   }
 
   @latest_ms = time_ms
-  transcribe(@gaps_ms)
+  @heard
 }
 
-fn transcribe(gaps_ms: [F64]) -> Transcript {
-  claim 1 <= result.steps.size <= max_steps
+// The rhythm with one more tap, if there's room for it. The tap may show that the beat is finer
+// than it seemed, so the whole rhythm is worked out again, and has to fit at that beat too.
+fn Taps.with_tap_after(self, gap_ms: F64) -> Transcript? {
+  is_late = @heard.tempo is some(tempo) and @heard.steps.size + beats_in(gap_ms, tempo) > max_steps
+  if is_late or @heard.is_cut_short { none } else { transcribe(@gaps_ms + [gap_ms]) }
+}
+
+// This is none if the taps take more steps than the pad has.
+fn transcribe(gaps_ms: [F64]) -> Transcript? {
+  claim if result is some(heard) {
+    1 <= heard.steps.size <= max_steps and not heard.is_cut_short
+  }
 
   var steps: List<Bool> = [true]
-  if gaps_ms.is_empty() { return Transcript { steps } }
   tempo = likeliest_tempo(gaps_ms)
   for gap in gaps_ms {
     steps.grow_by(beats_in(gap, tempo) - 1, false)
     steps.push(true)
   }
 
-  Transcript {
-    steps: steps[..min(steps.size, max_steps)],
-    tempo,
-    is_cut_short: steps.size > max_steps,
-  }
+  if steps.size > max_steps { none } else { Transcript { steps, tempo } }
 }
 
 fn likeliest_tempo(gaps_ms: [F64]) -> Tempo {

@@ -38,6 +38,21 @@ test "taps after step 32 are left out, and that's reported" {
     == "x..x..x...x.x...".repeat(2)
 }
 
+test "a tap on step 32 is kept, and one that's nearer to step 33 is late" {
+  times = List.filled_by(29, at => at * 250)
+  expect steps_at(times + [7750]) == "x".repeat(29) + "..x"
+  expect not tap_at(times + [7860]).is_cut_short
+  expect tap_at(times + [7890])
+    == Transcript { steps: marks("x".repeat(29) + "..."), tempo: 240, is_cut_short: true }
+}
+
+test "a finer beat is taken only if every tap still fits on the pad" {
+  times = List.filled_by(17, at => at * 500)
+  expect steps_at(times[..16] + [7750]) == "x.".repeat(15) + "xx"
+  expect tap_at(times + [8250, 8750])
+    == Transcript { steps: marks("x".repeat(17).pad_end(32, '.')), tempo: 120, is_cut_short: true }
+}
+
 type Gap = Int where 50 <= it <= 2000
 
 test "no tap is lost without a word" (gaps: List<Gap>) {
