@@ -121,6 +121,7 @@ export async function startBrowser(site) {
     }
 
     return {
+      tell,
       run,
       press,
       type: (label, text) => run(`(${fillIn})(${JSON.stringify(label)}, "${text}")`),

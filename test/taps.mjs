@@ -1,0 +1,44 @@
+#!/usr/bin/env node
+// Taps rhythms in Chromium with real presses, on a page that's too busy to take them as they come.
+import assert from "node:assert/strict";
+import { after, test } from "node:test";
+import { startBrowser } from "./support/chromium.mjs";
+import { middleOf, tapAt } from "./support/hands.mjs";
+
+const browser = await startBrowser(process.env.SITE);
+after(() => browser.stop());
+
+async function open(t) {
+  const tab = await browser.open("/", () => {});
+  t.after(() => tab.close());
+  return { tab, pad: await middleOf(tab, ".pad") };
+}
+
+// The pad doesn't show its tempo, but a build takes it. A browser blurs its clock, so the tempo may
+// be off by one.
+async function assertRhythm(tab, steps, tempo) {
+  await tab.click("Build the shortest chain");
+  const shown = await tab.run(`(${async () => {
+    await new Promise(requestAnimationFrame);
+    const marks = [...document.querySelectorAll(".step.entered")].map((step) => step.ariaPressed);
+    return {
+      steps: marks.map((isHit) => (isHit === "true" ? "x" : ".")).join(""),
+      tempo: document.querySelector("[aria-label=Tempo]").valueAsNumber,
+    };
+  }})()`);
+  assert.equal(shown.steps, steps);
+  assert.ok(Math.abs(shown.tempo - tempo) <= 1, `its tempo is ${shown.tempo}`);
+}
+
+for (const [timesMs, steps, tempo] of [
+  [[0, 250, 500, 750], "xxxx", 240],
+  [[0, 300, 450, 600, 900, 1500, 1800], "x.xxx.x...x.x", 400],
+  [[0, 100, 200, 300, 400, 500, 600, 700], "xxxxxxxx", 600],
+]) {
+  test(`T gives ${steps} on a slow page where nothing has been clicked`, async (t) => {
+    const { tab, pad } = await open(t);
+    await tab.tell("Emulation.setCPUThrottlingRate", { rate: 4 });
+    await tapAt(tab, "key", pad, timesMs);
+    await assertRhythm(tab, steps, tempo);
+  });
+}
