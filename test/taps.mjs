@@ -42,3 +42,41 @@ for (const [timesMs, steps, tempo] of [
     await assertRhythm(tab, steps, tempo);
   });
 }
+
+const focusOn = (selector) => (tab) => tab.run(`document.querySelector("${selector}").focus()`);
+
+// Each of these leaves the focus somewhere else.
+const places = {
+  "on nothing": () => {},
+  "on the pad": focusOn(".pad"),
+  "on a button": focusOn(".play"),
+  "on the slider": focusOn("[type=range]"),
+  "on a drop-down": focusOn("select"),
+  "in the score": focusOn("#column-0"),
+  async "lost to a click on the title"(tab) {
+    await focusOn(".play")(tab);
+    await tapAt(tab, "mouse", await middleOf(tab, "h1"), [0]);
+  },
+  async "on a button that's been disabled"(tab) {
+    await tab.click("Step 1");
+    await tapAt(tab, "mouse", await middleOf(tab, ".clear"), [0]);
+  },
+  async "on a button that's gone"(tab) {
+    await tapAt(tab, "mouse", await middleOf(tab, ".finding .link"), [0]);
+  },
+};
+
+const ways = [
+  ...Object.keys(places).map((place) => ["key", place]),
+  ["mouse", "on nothing"],
+  ["touch", "on nothing"],
+];
+
+for (const [device, place] of ways) {
+  test(`taps by ${device} keep their times if they all arrive late, with the focus ${place}`, async (t) => {
+    const { tab, pad } = await open(t);
+    await places[place](tab);
+    await tapAt(tab, device, pad, [0, 300, 450, 600, 900], 1000);
+    await assertRhythm(tab, "x.xxx.x", 400);
+  });
+}
