@@ -70,6 +70,7 @@ These must always hold:
 
 - A built chain plays every step that was entered. The page never builds just a part of a rhythm, or lets one wander that was made to repeat.
 - A tap that's left out never changes a hit or the tempo.
+- The same taps give the same rhythm, by key, mouse or touch.
 - A rhythm of 16 steps or fewer always has a chain, which is the one that it had when the pad held 16.
 - A rhythm or a song that was saved when the pad held 16 opens as it was.
 
@@ -134,7 +135,7 @@ These must always hold:
 - A reload while an unchanged tune or surprise is open gives what a fresh visit would, and one on an unchanged link gives the link's song. Copy link always shares the song that's open. If the browser won't copy it, it's put in the address, and a reload then opens it as a link.
 - If the browser won't save, the page says so, and keeps your song in its address. It stays there while you listen to a tune or a surprise, so a reload then opens your song, and not what a fresh visit would. After that reload it counts as a link, and picking a tune takes it out of the address.
 
-**The keys** work while a closed drop-down has the focus, and no letter changes its choice. Space opens it, the arrows set it, and an open list keeps the letters.
+**The keys** work while a closed drop-down has the focus, and no letter changes its choice. Space opens it, the arrows set it, and an open list keeps the letters, as do the Tunes menu and the help. A tap on T is timed by its press, wherever the focus is and however busy the page.
 
 ## What the brief left open
 

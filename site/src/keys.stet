@@ -1,4 +1,5 @@
 // The keyboard's shortcuts.
+import browser
 import widgets/shortcuts { Command }
 import ./studio
 import ./tapping
@@ -17,6 +18,20 @@ pub const commands: List<Command<Shortcut>> = [
 
 var listener = shortcuts.Listener()
 
+// While nothing has the focus, `press` is given a copy of a key's event, which has the time of the
+// copying. On a busy page that's well after the press, so the original's time is kept here.
+var pressed_ms: F64? = none
+
+task time_presses {
+  window.on_keydown(key => if key.is_trusted { @pressed_ms = key.time_stamp }, capture: true)
+}
+
+fn time_of(key: KeyEvent) -> F64 {
+  // A page test times keys by a clock of its own, which the browser's events don't follow.
+  if browser.event_of(key.handle)?.time_stamp != key.time_stamp { return key.time_stamp }
+  @pressed_ms.take() else key.time_stamp
+}
+
 pub fn press(key: KeyEvent) {
   // A field for a number keeps its keys, or a slip in typing could change the song or the rhythm.
   if key.selection is not none { return }
@@ -29,7 +44,7 @@ pub fn press(key: KeyEvent) {
     :play => studio.toggle_playing()
     :step => studio.step()
     :rewind => studio.rewind()
-    :tap => tapping.tap(key.time_stamp)
+    :tap => tapping.tap(time_of(key))
     :undo => undoing.undo_change()
     :redo => undoing.redo_change()
   }
