@@ -1,0 +1,64 @@
+#!/usr/bin/env node
+// Holds real presses in Chromium while the music plays, on a clock that the test controls.
+import assert from "node:assert/strict";
+import { after, test } from "node:test";
+import { startBrowser } from "./support/chromium.mjs";
+import { devices, middleOf } from "./support/hands.mjs";
+import { recorder } from "./support/listeners.mjs";
+
+const browser = await startBrowser(process.env.SITE);
+after(() => browser.stop());
+
+// Two people, who swap a squeeze every 100 ms.
+const seesaw = "/?song=2.1.2.0.600-0.0.0-0.0.0-0.0.0-2.0.0-0.0.0-0.0.0";
+
+async function play(t, address) {
+  const tab = await browser.open(address, recorder);
+  t.after(() => tab.close());
+  await tab.click("Play");
+  return tab;
+}
+
+// Takes a point in the coordinates of the first person's drawing.
+const onFigure = (x, y) => async (tab) => {
+  await middleOf(tab, ".body");
+  return tab.run(`new DOMPoint(${x}, ${y})
+    .matrixTransform(document.querySelector(".body").getScreenCTM()).toJSON()`);
+};
+
+const targets = {
+  "a mouth": onFigure(25, 35.5),
+  "an eye": onFigure(19.5, 27),
+  "a cheek": onFigure(15, 32),
+  "a shirt": onFigure(25, 60),
+  "a string's number": (tab) => middleOf(tab, ".knot"),
+  "a peg": (tab) => middleOf(tab, ".woodblock .peg:last-child"),
+};
+
+async function drawn(tab) {
+  for (let frame = 0; frame < 2; frame++) await tab.run("new Promise(requestAnimationFrame)");
+}
+
+const canUndo = (tab) => tab.run(`!document.querySelector("[aria-label=Undo]").disabled`);
+
+for (const device of ["mouse", "touch"]) {
+  for (const [target, find] of Object.entries(targets)) {
+    test(`a press by ${device} on ${target} counts once, though a beat comes`, async (t) => {
+      const tab = await play(t, seesaw);
+      for (const startMs of [10, 110]) {
+        await tab.click("Rewind");
+        await tab.run(`tape.wait(${startMs})`);
+        const point = await find(tab);
+        await devices[device](tab, true, point);
+        await tab.run("tape.wait(120)");
+        await drawn(tab);
+        await devices[device](tab, false, point);
+        await drawn(tab);
+        assert.equal(await canUndo(tab), true, `from ${startMs} ms`);
+        await tab.click("Undo");
+        await drawn(tab);
+        assert.equal(await canUndo(tab), false, `from ${startMs} ms`);
+      }
+    });
+  }
+}
