@@ -62,3 +62,47 @@ for (const device of ["mouse", "touch"]) {
     });
   }
 }
+
+// A browser drops a press if what it landed on is removed, or if its control moves away. This runs
+// in the page, and names each control that the next beats do either to.
+async function findUnsteadyControls(beats) {
+  const canBePressed = (part) => getComputedStyle(part).pointerEvents !== "none";
+  const placeOf = (control) => JSON.stringify(control.getBoundingClientRect());
+  const unsteady = new Set();
+  for (let beat = 0; beat < beats; beat++) {
+    const controls = [...document.querySelectorAll("button, select, input")].map((control) => ({
+      control,
+      name: control.ariaLabel ?? control.textContent,
+      place: placeOf(control),
+      parts: [control, ...control.querySelectorAll("*")].filter(canBePressed),
+    }));
+    await tape.wait(100);
+    await new Promise(requestAnimationFrame);
+    for (const { control, name, place, parts } of controls) {
+      if (!parts.every((part) => part.isConnected)) unsteady.add(`${name} lost a part`);
+      if (placeOf(control) !== place) unsteady.add(`${name} moved`);
+    }
+  }
+  return [...unsteady];
+}
+
+for (const width of [320, 390, 720, 1130, 1280]) {
+  test(`no beat takes a control from under a press, at a width of ${width}`, async (t) => {
+    // Sixteen people, with five strings and the whole band.
+    const tab = await play(t, `/?song=16.4681.41481.0.600${"-21845.0.0".repeat(6)}`);
+    const screen = { width, height: 800, deviceScaleFactor: 1, mobile: false };
+    await tab.tell("Emulation.setDeviceMetricsOverride", screen);
+
+    // From each of these, the beat's number soon gets longer.
+    for (const beat of [1, 95, 995, 9995, 99_995]) {
+      await tab.type("Go to beat", beat);
+      await tab.click("Go");
+      await drawn(tab);
+      assert.deepEqual(await tab.run(`(${findUnsteadyControls})(10)`), [], `from beat ${beat}`);
+      assert.equal(
+        await tab.run(`document.querySelector(".showing").textContent`),
+        `Beat ${(beat + 10).toLocaleString("en-US")}`,
+      );
+    }
+  });
+}
