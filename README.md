@@ -139,6 +139,7 @@ These must always hold:
 
 ## What the brief left open
 
+- A press anywhere on a person, a string's number or a peg counts once, even if a beat comes while it's held.
 - The last person is the one who plays a tapped rhythm. The first person may have a string of their own, and a chain has at least one person.
 - Of the chains that are equally short, it picks one whose last person is tied, then one with the fewest strings, and then the one whose strings are nearest the front, comparing from the back.
 - Building a chain also replaces the band's pegs, and takes the tempo of the taps. Building it again keeps a tempo that you've just chosen with the slider. Undo brings the old song back.

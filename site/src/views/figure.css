@@ -34,5 +34,8 @@
 .head { fill: var(--skin); }
 .hair { fill: var(--hair); }
 .legs { fill: none; stroke: #1a1430; stroke-width: 7; }
+
+/* A beat replaces these, and a browser drops a click that began on something that's gone. */
+.face, .cheeks { pointer-events: none; }
 .face { fill: none; stroke: #2b1620; stroke-width: 2; }
 .cheeks { stroke: #f0605a80; stroke-width: 6; }
