@@ -1,4 +1,4 @@
-// Two ways to listen to the page. Each runs in the tab, before the page's own code.
+// Three ways to listen to the page. Each runs in the tab, before the page's own code.
 
 // Leaves the real AudioContext in charge, and measures whatever is connected to its output.
 export function meter() {
@@ -20,6 +20,24 @@ export function meter() {
       await new Promise((resolve) => setTimeout(resolve, 20));
     }
     return false;
+  };
+}
+
+// Leaves the real AudioContext in charge too, and counts the notes that it has played to their end.
+export function counter() {
+  let count = 0;
+  const { start } = AudioBufferSourceNode.prototype;
+  AudioBufferSourceNode.prototype.start = function (...times) {
+    this.addEventListener("ended", () => count++);
+    start.apply(this, times);
+  };
+
+  // Gives a busy machine ten seconds to reach the count, and then a moment to go past it.
+  window.countAfter = async (expected) => {
+    const sleep = (ms) => new Promise((resolve) => setTimeout(resolve, ms));
+    for (let tick = 0; tick < 500 && count < expected; tick++) await sleep(20);
+    await sleep(700);
+    return count;
   };
 }
 
