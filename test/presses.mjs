@@ -3,7 +3,7 @@
 import assert from "node:assert/strict";
 import { after, test } from "node:test";
 import { startBrowser } from "./support/chromium.mjs";
-import { devices, middleOf } from "./support/hands.mjs";
+import { devices, drawn, middleOf } from "./support/hands.mjs";
 import { recorder } from "./support/listeners.mjs";
 
 const browser = await startBrowser(process.env.SITE);
@@ -34,10 +34,6 @@ const targets = {
   "a string's number": (tab) => middleOf(tab, ".knot"),
   "a peg": (tab) => middleOf(tab, ".woodblock .peg:last-child"),
 };
-
-async function drawn(tab) {
-  for (let frame = 0; frame < 2; frame++) await tab.run("new Promise(requestAnimationFrame)");
-}
 
 const canUndo = (tab) => tab.run(`!document.querySelector("[aria-label=Undo]").disabled`);
 

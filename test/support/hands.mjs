@@ -28,6 +28,11 @@ export const devices = {
     }),
 };
 
+// Waits for the page to take the presses so far, and to draw what they did.
+export async function drawn(tab) {
+  for (let frame = 0; frame < 2; frame++) await tab.run("new Promise(requestAnimationFrame)");
+}
+
 // This one runs in the page.
 async function findMiddle(selector) {
   while (!document.querySelector(selector)) await new Promise(requestAnimationFrame);

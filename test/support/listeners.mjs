@@ -47,7 +47,7 @@ export function recorder() {
   const realTimeout = window.setTimeout.bind(window);
   const settle = () => new Promise((resolve) => realTimeout(resolve));
   const timers = new Map();
-  const strikeTimes = [];
+  const strikeTimes = [], refusedResumes = [];
   let nowMs = 0, lastTimer = 0, context;
 
   // When the sound's own clock began. It stays at 0 until then.
@@ -68,9 +68,12 @@ export function recorder() {
     get currentTime() { return Math.max(nowMs - startedMs, 0) / 1000; }
     get state() { return tape.isSuspended ? "suspended" : "running"; }
     async resume() {
+      // A browser doesn't answer a request that it won't allow, until it has allowed another.
+      if (!tape.isAllowed()) return new Promise((resolve) => refusedResumes.push(resolve));
       await new Promise((resolve) => setTimeout(resolve, tape.resumeMs));
       tape.isSuspended = false;
       startedMs = Math.min(startedMs, nowMs);
+      for (const resolve of refusedResumes) resolve();
     }
   };
 
@@ -83,6 +86,7 @@ export function recorder() {
   window.tape = {
     seconds: 11,
     isSuspended: false,
+    isAllowed: () => navigator.userActivation.hasBeenActive,
     get strikesMs() { return strikeTimes.map((time) => Math.round(startedMs + time * 1000)); },
 
     // Stops the sound, as a phone does for a call. It comes back this long after it's asked to.
