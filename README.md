@@ -146,6 +146,7 @@ These must always hold:
 - A chain whose last person has no string may begin with beats that never come back. They're reported as a lead-in, and aren't counted in the loop. The loop is that of the hands, so the music may repeat sooner.
 - Changing the chain makes the hands that are showing its new start. Someone who is removed loses their squeeze and string, but their pegs come back if they do.
 - The music waits up to three seconds for the browser to start its sound, or to bring it back after a phone call, and then goes on in silence until it does. If the sound was suspended, the note of a tap, of **One beat** or of going to a beat waits only 100 ms.
+- A first press waits for sound that's slow to start. A browser may allow none until a finger lifts, so the first touch on the pad sounds then. Its note is dropped if the touch is canceled, or if another press asks for sound before it has started.
 
 ## The code
 

@@ -7,7 +7,7 @@ import ./timbre
 const most_lateness = 100ms
 
 pub port Speaker {
-  // Gets ready to play. A browser only allows that after a click or a key press.
+  // Gets ready to play, for a new press. A browser only allows that after a gesture.
   wake()
 
   // Whether the browser has yet to start the sound, or has suspended it.
@@ -22,13 +22,20 @@ type Output { context: AudioContext, rig: Rig }
 var output: Output? = none
 
 pub WebSpeaker is Speaker {
-  fn wake(self) { switch_on() }
+  fn wake(self) {
+    // An earlier touch's note that's still waiting would come out on top of this press's.
+    schedule_once_started.stop()
+    switch_on()
+    if is_stopped() { switch_on_at_lift() }
+  }
 
   fn is_asleep(self) -> Bool { is_stopped() }
 
   fn strike(self, instrument: Instrument, semitones: Int, delay: Duration) {
     if is_suspended() {
       schedule_once_resumed(instrument, semitones, delay)
+    } else if is_stopped() and not has_gesture() {
+      schedule_once_started(instrument, semitones, delay)
     } else {
       schedule(instrument, semitones, delay)
     }
@@ -38,6 +45,19 @@ pub WebSpeaker is Speaker {
 fn switch_on() {
   if @output is none and window.supports("AudioContext") { @output = open_output() }
   if @output is some(output) and output.context.state != :running { resume(output.context) }
+}
+
+// A key or a mouse button is a gesture as it goes down, but a finger only as it lifts. An older
+// browser doesn't say.
+fn has_gesture() -> Bool {
+  not window.supports("UserActivation") or navigator.user_activation.is_active
+}
+
+action switch_on_at_lift() {
+  restart if running
+
+  await Window.wait_for(["pointerup", "pointercancel"])
+  if has_gesture() { switch_on() } else { schedule_once_started.stop() }
 }
 
 // A phone suspends the sound during a call, and doesn't bring it back by itself.
@@ -68,6 +88,16 @@ action schedule_once_resumed(instrument: Instrument, semitones: Int, delay: Dura
 
     await sleep(10ms)
   }
+}
+
+// The context would keep a note until it started, even if that took another press. A note that
+// waits here can be dropped.
+action schedule_once_started(instrument: Instrument, semitones: Int, delay: Duration) {
+  overlap if running
+
+  Output { context, .. } = @output else return
+  await context.resume() catch _ { return }
+  schedule(instrument, semitones, delay)
 }
 
 fn schedule(instrument: Instrument, semitones: Int, delay: Duration) {
