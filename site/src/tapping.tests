@@ -1,6 +1,6 @@
-import test_tabs { BrowserTab, open_tab, wait }
-import ./playing { tap_at }
-import ./reading { draft }
+import test_tabs { BrowserTab, css, open_tab, wait }
+import ./playing { enter, go_to, tap_at, two_claves }
+import ./reading { draft, text_of }
 import ./sound/listening { FakeSpeaker }
 import ./sound/speaker { Speaker }
 
@@ -39,4 +39,45 @@ test "a tap can still show a finer beat, and a pause starts afresh after too man
   expect draft(tab) == "x" and not tab.is_visible(cut_short_notice)
   tab.click("Undo")
   expect draft(tab) == "x".repeat(32) and built_tempo(tab) == "240"
+}
+
+fn lit_step(tab: BrowserTab) -> Text { text_of(tab, ".step.current") }
+
+// How many of the score's 32 columns are marked as the player's rhythm.
+fn marked_count(tab: BrowserTab) -> Int {
+  if tab.count(css(".tapped")) == 0 { return 0 }
+  width = tab.attribute(css(".tapped"), "width") else panic("a mark has a width")
+  widths = List.filled_by(33, count => "{100.0 * F64(count) / 32.0}%")
+  widths.find(width) else panic("a mark covers whole columns")
+}
+
+test "a built rhythm that Undo brings back is lit and marked" {
+  tab = open_tab("/")
+  enter(tab, two_claves)
+  for button in ["Build the shortest chain", "Clear", "Shave and a Haircut"] { tab.click(button) }
+  for button in ["Build the shortest chain", "Undo", "Undo", "Undo"] { tab.click(button) }
+  expect tab.is_visible("16 people") and tab.value("Tempo") == "220"
+  wait(100ms)
+  for step in 1..=32 {
+    expect lit_step(tab) == "{step}" and marked_count(tab) == 32
+    wait(1m / 220)
+  }
+
+  expect lit_step(tab) == ""
+}
+
+test "a built rhythm is lit and marked after a reload, for as long as its chain is on the stage" {
+  tab = open_tab("/")
+  enter(tab, two_claves)
+  tab.click("Build the shortest chain")
+  tab.reload()
+  expect lit_step(tab) == "1" and text_of(tab, ".yours") == "Your rhythm"
+  go_to(tab, 24)
+  expect lit_step(tab) == "24"
+  go_to(tab, 33)
+  expect lit_step(tab) == ""
+  for button in ["Rewind", "String from person 2"] { tab.click(button) }
+  expect lit_step(tab) == "" and tab.count(css(".tapped, .yours")) == 0
+  tab.click("Undo")
+  expect lit_step(tab) == "1" and marked_count(tab) == 32
 }
