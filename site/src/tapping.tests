@@ -1,6 +1,10 @@
+import random
 import test_tabs { BrowserTab, css, open_tab, wait }
 import ./playing { enter, go_to, tap_at, two_claves }
-import ./reading { draft, text_of }
+import ./reading { draft, hands, song_in, text_of }
+import ./rules/rhythm { Ending }
+import ./rules/sketches { marks }
+import ./rules/song_code { decode }
 import ./sound/listening { FakeSpeaker }
 import ./sound/speaker { Speaker }
 
@@ -80,4 +84,78 @@ test "a built rhythm is lit and marked after a reload, for as long as its chain 
   expect lit_step(tab) == "" and tab.count(css(".tapped, .yours")) == 0
   tab.click("Undo")
   expect lit_step(tab) == "1" and marked_count(tab) == 32
+}
+
+test "the last build stays marked when the pad is changed, and lit when only the switch is" {
+  tab = open_tab("/")
+  for button in ["Shave and a Haircut", "Build the shortest chain", "Pause"] { tab.click(button) }
+  tab.click("Make them repeat it")
+  expect lit_step(tab) == "1" and marked_count(tab) == 14
+  tab.click("Clear")
+  expect lit_step(tab) == "" and marked_count(tab) == 14
+}
+
+test "a shorter or a longer rhythm with the same chain is lit too, and both are marked" {
+  (button, step_count, marked) = each(("Remove the last step", 2, 3), ("Step 4", 4, 4))
+  tab = open_tab("/")
+  enter(tab, "xxx")
+  for pressed in ["Build the shortest chain", "Pause", button] { tab.click(pressed) }
+  for beat in 1..=5 {
+    go_to(tab, beat)
+    expect lit_step(tab) == if beat <= step_count { "{beat}" } else { "" }
+    expect marked_count(tab) == marked
+  }
+}
+
+fn opening_chain(tab: BrowserTab) -> Chain {
+  code = song_in(tab) else panic("a link was copied")
+  (decode(code) else panic("the page's own link is whole")).chain
+}
+
+fn chain_for_pad(tab: BrowserTab) -> Chain? {
+  ending: Ending = if tab.is_checked("Make them repeat it") { :repeat } else { :wander }
+  shortest_chain(try Rhythm.of(marks(draft(tab))), ending)
+}
+
+// These are the buttons of a walk, where one that's listed twice is pressed twice as often.
+const walk_buttons: List<Text> = [
+  "Step 1", "Step 3", "Add a rest", "Remove the last step", "Make them repeat it",
+  "Build the shortest chain", "Build the shortest chain", "Undo", "Undo", "Undo", "Redo",
+  "One beat", "One beat", "Rewind", "String from person 1", "Person 1 squeezes",
+]
+
+test "however the pad and the stage came to match, the rhythm is lit and marked, and only then" {
+  set_time_limit(120s)
+  var dice = random.new(each(0..4))
+  tab = open_tab("/")
+  enter(tab, "x.xx")
+
+  // The chain and the steps of the last build since the page was loaded.
+  var last_build: (Chain, Text)? = none
+  for _ in 0..50 {
+    button = walk_buttons[dice.below(walk_buttons.size)]
+    if dice.below(10) == 0 {
+      tab.reload()
+      last_build = none
+    } else if tab.is_enabled(button) {
+      tab.click(button)
+      if button == "Build the shortest chain" { last_build = (opening_chain(tab), draft(tab)) }
+    }
+
+    (chain, steps) = (opening_chain(tab), draft(tab))
+    var played = List<Text>()
+    if chain_for_pad(tab) == chain { played.push(steps) }
+    if last_build is some((built_chain, built_steps)) and built_chain == chain {
+      played.push(built_steps)
+    }
+
+    beat = text_of(tab, ".showing")["Beat ".size..].to_int() else panic("it's a number")
+    expect lit_step(tab) == if played.has(steps) and beat <= steps.size { "{beat}" } else { "" }
+    expect marked_count(tab) == (played.map(sketch => sketch.size).max() else 0)
+
+    // Whatever the rule, a lit step is the one that the last person is playing.
+    if lit_step(tab).to_int() is some(step) {
+      expect step == beat and hands(tab).ends_with(steps[step - 1..step])
+    }
+  }
 }
