@@ -71,6 +71,7 @@ These must always hold:
 - A built chain plays every step that was entered. The page never builds just a part of a rhythm, or lets one wander that was made to repeat.
 - A tap that's left out never changes a hit or the tempo.
 - The same taps give the same rhythm, by key, mouse or touch.
+- A step is lit only while the chain is on that step of the pad's rhythm.
 - A rhythm of 16 steps or fewer always has a chain, which is the one that it had when the pad held 16.
 - A rhythm or a song that was saved when the pad held 16 opens as it was.
 
@@ -79,7 +80,9 @@ These must always hold:
 - A tap is late if its nearest step is past 32, counting on from the tap before at the beat that the pad then has. It's left out, the pad is filled to 32 with rests and says so, and no later tap of the run changes the rhythm. A pause of over two seconds starts a new one.
 - A tap that isn't late may show that the beat is finer. If it would fall past step 32 at that beat, it's left out in the same way, and the pad keeps the beat that it had.
 - If no chain of up to 16 people plays the rhythm, the line under the steps says so, and Build is disabled. If it's only the repeat that needs more people, the line says that. The rhythm is still saved, and can be changed and undone like any other.
-- The score marks all of a built rhythm's steps. "On its own" follows them where there's room for it, which is after 25 steps or fewer.
+- The pad lights each step, and the score marks them all, whenever the stage's size, strings and starting hands are those that Build gives for the pad's rhythm and switch, however they got there.
+- Until a reload, the last build is also marked whenever its chain is on the stage, whatever the pad has. It's lit if the pad has the same steps.
+- The mark says "Your rhythm" if it has 7 steps or more. "On its own" follows where there's room for it, which is after 25 steps or fewer.
 
 ## Finding a passage, and taking it away
 

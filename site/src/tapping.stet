@@ -37,16 +37,22 @@ pub live fits_only_once = @found is none
   and @rhythm is some(rhythm)
   and shortest_chain(rhythm, :wander) is not none
 
-// The rhythm that the chain on the stage was built from. It's empty once that chain is changed.
-pub live staged_steps: List<Bool> = if @built is some(built) and built.chain == studio.start {
+// The last build's rhythm, while its chain is on the stage. Otherwise it's empty.
+live built_steps: List<Bool> = if @built is some(built) and built.chain == studio.start {
   built.steps
 } else {
   []
 }
 
+// Whether the stage has the draft's chain, however it got there.
+live is_staged = @found?.chain == studio.start or @built_steps == @draft.steps
+
+// How many of the stage's first beats are the player's rhythm. A draft that has been made shorter
+// or longer since its build may still have the same chain.
+pub live staged_count = max(@built_steps.size, if @is_staged { @draft.steps.size } else { 0 })
+
 // The draft's step that the stage is playing, if it's playing the draft.
-pub live current_step: Int? = if @staged_steps == @draft.steps
-    and studio.playhead.beat < @draft.steps.size {
+pub live current_step: Int? = if @is_staged and studio.playhead.beat < @draft.steps.size {
   studio.playhead.beat
 } else {
   none
