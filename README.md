@@ -10,7 +10,7 @@ It's written in Stet, whose pages are experimental, and it has only been tried i
 
 ## An open question
 
-**What should happen to a rhythm that needs more than 16 people?** The pad holds 32 steps, the stage holds 16 people, and a built chain has to play every step. About a third of all 32-step rhythms need more people than that, and nearly all do if they're made to repeat, such as a son clave and then a rumba clave. For now the page says so and won't build them. Building them would take a stage of up to 32.
+**What should a tap do if it isn't late, but shows a beat so fine that it no longer fits?** Seventeen taps 500 ms apart are 17 steps at 120, and one more after 250 ms would make them 34 steps at 240. A tap that's left out must never change a hit or the tempo, so for now it's treated as late, and the pad keeps the 17 hits at 120. The other choice is to keep the first 32 steps at the finer beat, which would drop hits that the pad already had.
 
 ## How to play
 
@@ -35,6 +35,7 @@ Each proof is about what the page works out. That the controls ask for the right
 | The loop is that of the chain that's playing. | Whatever you press, the hands and the loop are those of the song that's open. | Which song Undo brings back is only tested. | performance.stet |
 | **Tie the longest loop** gives the longest. | No chain of that size has a longer loop than the one that it ties. | It tries strings until it has measured a loop that long. That it always finds one is only tested. | cycle.stet |
 | A built chain reproduces every step on the pad. | Its last person plays each hit and rest in order. If it's made to repeat, it's then back at its start. No chain of fewer people could do that, and the choice among equally short ones follows the rule in "What the brief left open". | Turning taps into those steps isn't proved, and can give a rhythm that you didn't tap. | rhythm.stet |
+| A tap that's left out changes no hit, and not the tempo. | Whenever a run of taps is reported as cut short, it has the hits and the tempo that it had before that tap, and rests up to step 32. No later tap changes it until there's a pause of over two seconds. | Which taps are left out is only tested. | taps.stet |
 | A rhythm is refused only if it needs more than 16 people. | If any chain of up to 16 people plays it, with the repeat if you asked for that, one is found. A rhythm of 16 steps or fewer always has one. | The reason that the page gives for a refusal is only tested. | rhythm.stet |
 | The band plays that rhythm. | With the band that's built for it, the woodblock has a note on each hit, and no instrument has one in a rest. | That Build starts at the first step, at the rhythm's tempo, is only tested. | arranging.stet |
 | An instrument follows its pegs. | Unless it's muted, it has one note on each beat where its pegged hands squeeze as you chose, such as "any" or "all". It has none on any other beat, and none outside its range. | Which note a bell picks is only tested. | band.stet |
@@ -54,9 +55,11 @@ That your song and rhythm are saved and come back is only tested, and so is what
 No proof covers what's drawn, or the sound itself. These are only tested:
 
 - That the page shows what those functions return, and that its controls, Undo, links and saving work. Walks of random moves compare the stage, the report, the passage, and Undo of the song and the rhythm with slow models. Others check that two tabs don't lose a saved song or rhythm, that listening saves nothing, and that a rhythm keeps its tempo. In Chromium, test/copy_link.mjs tries a browser that refuses the clipboard, test/keys.mjs presses real keys on the drop-downs, test/passage_keys.mjs does so on the score and the fields for beats, and test/long_history.mjs undoes 3,000 changes.
-- Turning taps into steps. That's a guess at your beat, so the steps are shown for you to correct. Uneven tapping can fool it, and so can exact tapping of a rhythm that never has two hits in a row. At 400 beats a minute, `x...x....x` is read as three even hits. A long rhythm can be misread at slower speeds too: at 240, `x...x...x...x...x...x...x...x..x` is read as `x..x..x..x..x..x..x..x.x`.
+- Turning taps into steps, which is a guess. Runs of random taps check that each one either adds a hit or is left out, and that a late one is left out. In Chromium, test/taps.mjs checks that real presses keep their times on a busy page, by key, mouse and touch, and with the focus in nine places.
+- Which steps are lit and marked. A walk of random presses and reloads checks both, and that a lit step is the one that the last person is playing.
+- That a press counts once. test/presses.mjs holds real ones through a beat, and checks at five widths that no beat moves a control or removes a part that can be pressed.
 - The pad's layout. In Chromium, the steps are measured at widths of 320, 390 and 1280, and Build's place at 1280 by 800.
-- That the page makes sound. test/sound.mjs opens the built page in Chromium, and measures what reaches a real AudioContext's output.
+- That the page makes sound. test/sound.mjs opens the built page in Chromium, and measures what reaches a real AudioContext's output. test/first_touch.mjs checks when a first touch is heard, and when it's dropped. Touch is emulated, and no real phone has been tried.
 - How it sounds. The same script has Chromium render the sound on a clock of its own. Each instrument reaches both ears, each bell's notes in the Sunny scale are within a tenth of a semitone, and the whole band on every beat at the fastest tempo doesn't clip. In test/timing.mjs, notes keep their times through a late timer, a hold-up, and a simulated slow start or suspension of the sound. The other scales are checked by their notes' names.
 - The files. MIDI files of random songs are read back by a separate reader, and compared with playing from the start. test/sound_file.mjs checks when a WAV file is struck, that one is within 2% of what the page plays, and that a failure is reported. test/long_sound.mjs makes five minutes while the page is in use, and test/largest_files.mjs makes the largest file of each kind. No MIDI file has been opened in a music program.
 
@@ -79,9 +82,12 @@ These must always hold:
 
 - A tap is late if its nearest step is past 32, counting on from the tap before at the beat that the pad then has. It's left out, the pad is filled to 32 with rests and says so, and no later tap of the run changes the rhythm. A pause of over two seconds starts a new one.
 - A tap that isn't late may show that the beat is finer. If it would fall past step 32 at that beat, it's left out in the same way, and the pad keeps the beat that it had.
+- Taps are only a guess at your beat, so the steps are shown for you to correct. Even exact taps can be misread if the rhythm is fast or long, whether or not it has two hits in a row. At 400 beats a minute, `x...x....x` is read as `xxx`, and `xx.......x.......x.......x` as `xx......x......x......x`. At 240, `x...x...x...x...x...x...x...x..x` is read as `x..x..x..x..x..x..x..x.x`.
+- The stage holds 16 people, and a rhythm that needs more is refused. About a third of all 32-step rhythms do, and nearly all if they're made to repeat.
 - If no chain of up to 16 people plays the rhythm, the line under the steps says so, and Build is disabled. If it's only the repeat that needs more people, the line says that. The rhythm is still saved, and can be changed and undone like any other.
 - The pad lights each step, and the score marks them all, whenever the stage's size, strings and starting hands are those that Build gives for the pad's rhythm and switch, however they got there.
 - Until a reload, the last build is also marked whenever its chain is on the stage, whatever the pad has. It's lit if the pad has the same steps.
+- A rhythm that repeats is lit and marked only the first time round.
 - The mark says "Your rhythm" if it has 7 steps or more. "On its own" follows where there's room for it, which is after 25 steps or fewer.
 
 ## Finding a passage, and taking it away
@@ -127,6 +133,7 @@ These must always hold:
 
 **The browser keeps the rhythm** that was last changed in any tab, with its tempo and switch, and a reload shows it. Undo doesn't outlast a reload.
 
+- A rhythm that another tab replaces isn't offered back.
 - Links carry no rhythm, and opening one leaves yours alone.
 - A saved rhythm that's damaged gives an empty pad, and the song still opens. If the browser won't save a rhythm, the page says so, once until it has saved one again.
 - The first build after a reload takes the rhythm's own tempo, wherever the slider is.
@@ -134,7 +141,9 @@ These must always hold:
 **The browser keeps one song,** which is the last that was changed in any tab.
 
 - A tune, a surprise or a friend's link leaves the saved song alone until you change something in it. Building a chain counts as a change, and entering a rhythm doesn't. Undo or Redo that lands on such an unchanged song saves nothing, and nor does coming back to your own song after only listening.
+- A build that changes nothing in your own song saves nothing, even if another tab has saved a song since.
 - The first change saves, and a notice offers the replaced song back, until it's dismissed or the page is left. So it does whenever a tab replaces a song that it didn't have open. Notices are at the top of the window, clear of the Build button.
+- After a change to a tune, **Bring it back** restores your saved song. Undo alone doesn't, since it lands on the unchanged tune.
 - A reload while an unchanged tune or surprise is open gives what a fresh visit would, and one on an unchanged link gives the link's song. Copy link always shares the song that's open. If the browser won't copy it, it's put in the address, and a reload then opens it as a link.
 - If the browser won't save, the page says so, and keeps your song in its address. It stays there while you listen to a tune or a surprise, so a reload then opens your song, and not what a fresh visit would. After that reload it counts as a link, and picking a tune takes it out of the address.
 
@@ -150,6 +159,7 @@ These must always hold:
 - Changing the chain makes the hands that are showing its new start. Someone who is removed loses their squeeze and string, but their pegs come back if they do.
 - The music waits up to three seconds for the browser to start its sound, or to bring it back after a phone call, and then goes on in silence until it does. If the sound was suspended, the note of a tap, of **One beat** or of going to a beat waits only 100 ms.
 - A first press waits for sound that's slow to start. A browser may allow none until a finger lifts, so the first touch on the pad sounds then. Its note is dropped if the touch is canceled, or if another press asks for sound before it has started.
+- The first note after the page is opened is quieter than the rest, by about 15 dB for a click on the pad.
 
 ## The code
 
