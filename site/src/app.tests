@@ -1,12 +1,23 @@
 import random
 import test_tabs { BrowserTab, css, open_tab, role, wait }
 import ./playing { go_to, submit }
-import ./reading { hands, passage_in, text_of, tied }
+import ./reading { draft, hands, passage_in, text_of, tied }
 import ./rules/sketches { marks, sketch_of }
 import ./sound/listening { FakeSpeaker }
 import ./sound/speaker { Speaker }
 
 with test_tabs
+
+test "README.md's example runs as shown" {
+  tab = open_tab("/")
+  for step in [1, 5, 8, 9] { tab.click("Step {step}") }
+  expect draft(tab) == "x...x..xx"
+  expect tab.is_visible("That takes 4 people and 2 strings. Their chain loops every 15 beats.")
+  tab.click("Build the shortest chain")
+  expect tab.is_visible("4 people") and tied(tab) == "3 4" and tab.is_visible("Pause")
+  expect text_of(tab, ".figures h2, .length") == "Repeats every 15 beats"
+  expect tab.is_visible("That's the longest loop that 4 people can make.")
+}
 
 test "the keys play, step, rewind, undo and redo" {
   tab = open_tab("/")
@@ -35,6 +46,19 @@ test "T taps once, however long it's held" {
   }
 
   expect text_of(tab, ".step[aria-pressed=true]") == "1 3 4"
+}
+
+test "T doesn't tap while the help or the Tunes menu is open" {
+  tab = open_tab("/")
+  for button in ["How it works", "Tunes"] {
+    tab.click(button)
+    tab.press("t")
+    tab.press("escape")
+    expect draft(tab) == ""
+  }
+
+  tab.press("t")
+  expect draft(tab) == "x"
 }
 
 test "holding P doesn't pause the music again" {

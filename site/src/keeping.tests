@@ -20,6 +20,13 @@ test "a link opens its song, and Copy link gives the same link" {
   expect tab.copied() is some(copied) and copied.starts_with("http") and copied.ends_with(link)
 }
 
+test "squeezes and strings past the end of a link's row are dropped" {
+  rest = ".0.90-0.0.0-0.0.0-0.0.0-2.0.0-0.0.0-0.0.0"
+  tab = open_tab("/?song=3.255.255{rest}")
+  expect hands(tab) == "xxx" and tied(tab) == "1 2 3" and text_of(tab, ".length") == "1 beat"
+  expect song_in(tab) == "3.7.7{rest}"
+}
+
 test "a change outlasts a reload, and so does an Undo, even if the storage is full" {
   tab = open_tab(each("/", link))
   tab.set_storage_full(each(false, true))
@@ -369,6 +376,16 @@ test "a build saves its song, even if a link has that very song open"
   tab.visit("/?song={built}")
   tab.click("Build the shortest chain")
   expect tab.stored(:local, "song") == built and tab.is_visible("Bring it back")
+}
+
+test "a build that changes nothing in one's own song doesn't replace another tab's change"
+    with test_tabs, Speaker = FakeSpeaker {} {
+  first = open_tab("/")
+  for button in ["Shave and a Haircut", "Build the shortest chain"] { first.click(button) }
+  expect first.is_visible("8 people")
+  open_tab("/").click("Add a person")
+  first.click("Build the shortest chain")
+  expect first.is_visible("8 people") and open_tab("/").is_visible("9 people")
 }
 
 test "a change to a link of one's own saved song offers that back, since Undo won't save it" {

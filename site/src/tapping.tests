@@ -1,6 +1,6 @@
 import random
 import test_tabs { BrowserTab, css, open_tab, wait }
-import ./playing { enter, go_to, tap_at, two_claves }
+import ./playing { enter, go_to, pick, tap_at, two_claves }
 import ./reading { draft, hands, song_in, text_of }
 import ./rules/rhythm { Ending }
 import ./rules/sketches { marks }
@@ -158,4 +158,59 @@ test "however the pad and the stage came to match, the rhythm is lit and marked,
       expect step == beat and hands(tab).ends_with(steps[step - 1..step])
     }
   }
+}
+
+test "a tap that would fit only by dropping hits is left out, and the pad says so until it's edited" {
+  tab = open_tab("/")
+  tap_at(tab, List.filled_by(17, at => at * 500) + [8250])
+  expect draft(tab) == "x".repeat(17) + ".".repeat(15) and tab.is_visible(cut_short_notice)
+  tab.click("Make them repeat it")
+  expect tab.is_visible(cut_short_notice)
+  for _ in 0..15 {
+    tab.click("Remove the last step")
+    expect not tab.is_visible(cut_short_notice)
+  }
+
+  expect built_tempo(tab) == "120" and tab.is_visible("1 person")
+}
+
+test "a rhythm that's entered by hand takes each tune's tempo, until the slider gives it one" {
+  tab = open_tab("/")
+  enter(tab, "x.xx")
+  pick(tab, "Temple Rain")
+  expect built_tempo(tab) == "130"
+  pick(tab, "Four Friends")
+  expect built_tempo(tab) == "240"
+  tab.type("Tempo", "100")
+  expect built_tempo(tab) == "100"
+  pick(tab, "Temple Rain")
+  expect built_tempo(tab) == "100"
+}
+
+test "a rhythm that was never built is lit and marked if a link has its chain" {
+  tab = open_tab("/")
+  enter(tab, "xx.x")
+  tab.visit("/?song=2.3.3.0.90-0.0.0-0.0.0-0.0.0-2.0.0-0.0.0-0.0.0")
+  expect lit_step(tab) == "1" and marked_count(tab) == 4
+  tab.click("One beat")
+  expect lit_step(tab) == "2" and tab.stored(:local, "song") is none
+}
+
+test "a mark needs 7 steps to say whose it is" {
+  tab = open_tab("/")
+  enter(tab, "x..x.x")
+  tab.click("Build the shortest chain")
+  expect marked_count(tab) == 6 and text_of(tab, ".yours") == "On its own"
+  for button in ["Add a rest", "Build the shortest chain"] { tab.click(button) }
+  expect marked_count(tab) == 7 and text_of(tab, ".yours") == "Your rhythm On its own"
+}
+
+test "a rhythm that repeats is lit and marked only the first time round" {
+  tab = open_tab("/")
+  for button in ["Shave and a Haircut", "Make them repeat it"] { tab.click(button) }
+  for button in ["Build the shortest chain", "Pause"] { tab.click(button) }
+  go_to(tab, 14)
+  expect lit_step(tab) == "14"
+  go_to(tab, 15)
+  expect lit_step(tab) == "" and marked_count(tab) == 14
 }
