@@ -125,8 +125,9 @@ The program is in site/src, and app.stet puts the page together.
 | Where | What it has |
 |-|-|
 | rules/ | The plain functions and their claims |
-| studio.stet | The open song, and the playing and changing of it |
-| keeping.stet | Saving and links |
+| studio.stet | Playing the open song, and keeping its time |
+| editing.stet | The player's changes to the song, and their choice of another |
+| keeping.stet | Whose song is open, saving, and links |
 | tapping.stet | The rhythm on the pad, and building its chain |
 | undoing.stet | One history for the song and the rhythm |
 | downloading.stet, keys.stet | The files, and the shortcuts |

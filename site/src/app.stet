@@ -17,7 +17,10 @@ with Speaker = WebSpeaker {}
 
 // Saving replaces someone's work, so there's just one place that does it for the song, and one for
 // the rhythm.
-claim never uses Storage.set except [keeping.save, keeping.save_draft]
+claim never uses Storage.set except [keeping.save_song, keeping.save_draft]
+
+// No song is opened without saying whose it is.
+claim never uses studio.set_song except [keeping.open_and_save, keeping.open_without_saving]
 
 view Page() {
   <div class="page" on.keydown={keys.press(event)}>

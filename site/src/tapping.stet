@@ -1,4 +1,5 @@
 // The rhythm that the player is entering, and the chain that would play it.
+import ./editing
 import ./keeping
 import ./rules/arranging { Arrangement, arrange }
 import ./rules/chain { Chain }
@@ -64,7 +65,10 @@ pub fn tap(time_ms: F64) {
   Speaker.wake()
   Speaker.strike(:woodblock, 0, 0s)
   heard = @taps.add(time_ms)
-  change_to(Draft { ..@draft, steps: heard.steps, tempo: heard.tempo }, by: :run(@taps.began_ms))
+  record_and_save(
+    Draft { ..@draft, steps: heard.steps, tempo: heard.tempo },
+    by: :run(@taps.began_ms),
+  )
   @is_cut_short = heard.is_cut_short
   @is_tempo_new = true
 }
@@ -75,41 +79,48 @@ pub fn toggle_step(step: Size) {
   var steps: List<Bool> = @draft.steps
   while steps.size <= step { steps.push(false) }
   steps[step] = not steps[step]
-  change_to(Draft { ..@draft, steps })
+  record_and_save(Draft { ..@draft, steps })
 }
 
 pub fn add_rest() {
   stop_tapping()
-  if @draft.steps.size < max_steps { change_to(Draft { ..@draft, steps: @draft.steps + [false] }) }
+  if @draft.steps.size < max_steps {
+    record_and_save(Draft { ..@draft, steps: @draft.steps + [false] })
+  }
 }
 
 pub fn remove_step() {
   stop_tapping()
   var steps: List<Bool> = @draft.steps
   _ = steps.pop()
-  change_to(Draft { ..@draft, steps })
+  record_and_save(Draft { ..@draft, steps })
 }
 
 pub fn clear() {
   stop_tapping()
-  change_to(Draft { ..@draft, steps: [], tempo: none })
+  record_and_save(Draft { ..@draft, steps: [], tempo: none })
 }
 
 pub fn enter_example() {
   stop_tapping()
-  change_to(Draft { ..@draft, steps: "x.xxx.x...x.x.".bytes.map(mark => mark == 'x'), tempo: 320 })
+  record_and_save(Draft {
+    ..@draft,
+    steps: "x.xxx.x...x.x.".bytes.map(mark => mark == 'x'),
+    tempo: 320,
+  })
+
   @is_tempo_new = true
 }
 
-pub fn set_ending(ending: Ending) { change_to(Draft { ..@draft, ending }) }
+pub fn set_ending(ending: Ending) { record_and_save(Draft { ..@draft, ending }) }
 
-fn change_to(changed: Draft, by: RhythmChange = :press) {
+fn record_and_save(changed: Draft, by: RhythmChange = :press) {
   if changed == @draft { return }
   undoing.record(:rhythm(by))
-  adopt(changed)
+  set_and_save(changed)
 }
 
-fn adopt(changed: Draft) {
+fn set_and_save(changed: Draft) {
   if changed == @draft { return }
   @draft = changed
   keeping.save_draft(changed)
@@ -120,7 +131,7 @@ pub fn restore(restored: Entry) {
   claim before Storage.set(_, key, _) { key == "rhythm" }
 
   stop_tapping()
-  adopt(restored.draft)
+  set_and_save(restored.draft)
   @is_tempo_new = restored.is_tempo_new
 }
 
@@ -128,13 +139,13 @@ pub fn build() {
   Arrangement { chain, band } = @found else return
 
   // If the player has changed the tempo since the last build, this one shouldn't change it back.
-  if studio.is_tempo_chosen and not @is_tempo_new {
-    adopt(Draft { ..@draft, tempo: studio.song.tempo })
+  if editing.is_tempo_chosen and not @is_tempo_new {
+    set_and_save(Draft { ..@draft, tempo: studio.song.tempo })
   }
 
   @is_tempo_new = false
   tempo = @draft.tempo else studio.song.tempo
-  studio.open(Song { ..studio.song, chain, band, tempo })
+  editing.record_save_and_play(Song { ..studio.song, chain, band, tempo })
   @built = Built { chain, steps: @draft.steps }
   stop_tapping()
 }

@@ -1,5 +1,6 @@
 // One history for the song and the rhythm, in the order that they were changed.
 import extra/undo
+import ./keeping { OpenSong }
 import ./studio
 import ./tapping
 
@@ -10,7 +11,7 @@ pub type RhythmChange = press | run(began_ms: F64)
 
 // `reached_by` is the change that led here, which says whether Undo takes back the song or the
 // rhythm. It never takes back both, since a build can give the rhythm a tempo that has to stay.
-data Snapshot { song: studio.Entry, rhythm: tapping.Entry, reached_by: Change? }
+data Snapshot { song: OpenSong, rhythm: tapping.Entry, reached_by: Change? }
 
 // No change is ever forgotten, since it may have replaced the rhythm that the player wants.
 var history = undo.History<Snapshot>.new(max_steps: Size.largest())
@@ -32,24 +33,30 @@ pub fn record(change: Change) {
 
 pub fn undo_change() {
   var earlier = snapshot()
-  if @history.undo(edit earlier) { go_to(earlier, across: @reached_by) }
+  if @history.undo(edit earlier) { restore(earlier, across: @reached_by) }
 }
 
 pub fn redo_change() {
   var later = snapshot()
-  if @history.redo(edit later) { go_to(later, across: later.reached_by) }
+  if @history.redo(edit later) { restore(later, across: later.reached_by) }
 }
 
 fn snapshot() -> Snapshot {
-  Snapshot { song: studio.entry, rhythm: tapping.entry, reached_by: @reached_by }
+  Snapshot { song: keeping.open_song, rhythm: tapping.entry, reached_by: @reached_by }
 }
 
-fn go_to(other: Snapshot, across: Change?) {
+fn restore(other: Snapshot, across: Change?) {
   match across else panic("a change lies between any two snapshots") {
-    :song(change) => studio.restore(other.song, across: change)
+    :song(change) => restore_song(other.song, across: change)
     :rhythm(_) => tapping.restore(other.rhythm)
   }
 
   @reached_by = other.reached_by
   @is_under_way = false
+}
+
+fn restore_song(other: OpenSong, across: SongChange) {
+  is_another_chain = other.song.chain != studio.start
+  keeping.open_and_save_if_own(other, was_listening: across == :listening)
+  if is_another_chain { studio.rewind() }
 }

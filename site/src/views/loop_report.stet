@@ -1,5 +1,6 @@
 // Says how long the chain takes to repeat.
 import icons { Icon }
+import ../editing
 import ../rules/chain { Chain }
 import ../rules/cycle { Cycle, falls_silent, longest_length }
 import ../studio
@@ -32,7 +33,7 @@ pub view LoopReport() {
       }
     </p>
     <p class="verdict" role="status">{verdict(studio.start, cycle)}</p>
-    <button on.click={studio.tie_longest_loop()}>
+    <button on.click={editing.tie_longest_loop()}>
       <Icon name={icons.infinity}/>"Tie the longest loop"
     </button>
   </section>

@@ -24,7 +24,7 @@ pub view PassagePanel() {
 view GoTo() {
   var typed = ""
 
-  <form class="line" on.submit={studio.go_to(read_beat_number(@typed))}>
+  <form class="line" on.submit={studio.go_to_beat(read_beat_number(@typed))}>
     <h2 class="showing">"Beat {studio.beat_number.with_commas()}"</h2>
     <div class="field">
       <label>

@@ -1,5 +1,6 @@
 // A row for each instrument, with a peg under each person whom it could watch.
 import icons { Icon }
+import ../editing
 import ../rules/band { Instrument, Part, Trigger }
 import ../rules/group { Person }
 import ../studio
@@ -34,7 +35,7 @@ view Player(instrument: Instrument, part: Part) {
         aria-label="Mute {instrument.label}"
         data-tip={if part.is_muted { "Unmute" } else { "Mute" }}
         aria-pressed={part.is_muted}
-        on.click={studio.toggle_muted(instrument)}
+        on.click={editing.toggle_muted(instrument)}
       >
         <Icon
           name={
@@ -53,7 +54,7 @@ view Player(instrument: Instrument, part: Part) {
         aria-label="{instrument.label} plays on"
         data-tip="Which of its hands have to squeeze"
         value={part.trigger}
-        on.change={studio.set_trigger(instrument, value)}
+        on.change={editing.set_trigger(instrument, value)}
       >
         for trigger in Trigger.all { <option value={trigger.name}>{trigger.label}</option> }
       </select>
@@ -74,7 +75,7 @@ view Peg(instrument: Instrument, part: Part, person: Person) {
     class.lit={is_watched and studio.chain.squeezing.has(person)}
     aria-label="{instrument.label} watches person {person + 1}"
     aria-pressed={is_watched}
-    on.click={studio.toggle_watched(instrument, person)}
+    on.click={editing.toggle_watched(instrument, person)}
   >
     <span>
       if is_watched and instrument.is_bell() { {part.number_of(person)} }

@@ -86,7 +86,7 @@ view ColumnButtons(first: Size) {
         aria-label="Go to beat {number.with_commas()}"
         tabindex={if column == @tab_stop { 0 } else { -1 }}
         on.focus={@tab_stop = column}
-        on.click={studio.go_to(BeatNumber.of(number))}
+        on.click={studio.go_to_beat(BeatNumber.of(number))}
       ></button>
     }
   </div>

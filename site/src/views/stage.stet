@@ -1,5 +1,6 @@
 // The row of people, their strings, and the lantern that counts the tugs.
 import icons
+import ../editing
 import ../rules/chain { Chain }
 import ../rules/group { Headcount, Person, max_people }
 import ../studio
@@ -20,14 +21,14 @@ pub view Stage() {
           label="Remove the last person"
           icon={icons.minus}
           disabled={studio.chain.size == 1}
-          on.click={studio.add_people(-1)}
+          on.click={editing.add_people(-1)}
         />
         <span>{studio.chain.size.with_noun("person", "people")}</span>
         <IconButton
           label="Add a person"
           icon={icons.plus}
           disabled={studio.chain.size == max_people}
-          on.click={studio.add_people(1)}
+          on.click={editing.add_people(1)}
         />
       </div>
     </div>
@@ -83,7 +84,7 @@ view Place(chain: Chain, person: Person) {
       class.tugging={chain.tugging().has(person)}
       aria-label="String from person {person + 1}"
       aria-pressed={chain.tied.has(person)}
-      on.click={studio.toggle_string(person)}
+      on.click={editing.toggle_string(person)}
     >
       {person + 1}
     </button>
@@ -91,7 +92,7 @@ view Place(chain: Chain, person: Person) {
       class="plain person"
       aria-label="Person {person + 1} squeezes"
       aria-pressed={chain.squeezing.has(person)}
-      on.click={studio.toggle_squeeze(person)}
+      on.click={editing.toggle_squeeze(person)}
     >
       <Figure person={person} is_squeezing={chain.squeezing.has(person)}/>
       if chain.squeezing.has(person) {

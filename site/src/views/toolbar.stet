@@ -1,6 +1,7 @@
 // The buttons that act on the whole song, and Undo and Redo.
 import icons { Icon }
 import widgets/menus
+import ../editing
 import ../keeping
 import ../rules/arranging { random_song }
 import ../rules/tunes
@@ -16,12 +17,12 @@ pub view Toolbar() {
     <menus.Menu>
       view label() { <Icon name={icons.music}/> "Tunes" }
       for tune in tunes.all {
-        <menus.MenuItem aria-label={tune.title} on.click={studio.listen_to(tune.song)}>
+        <menus.MenuItem aria-label={tune.title} on.click={editing.record_and_play(tune.song)}>
           <span class="tune">{tune.title}<small class="hint">{tune.blurb}</small></span>
         </menus.MenuItem>
       }
     </menus.Menu>
-    <button on.click={studio.listen_to(random_song(Random.below(1_000_000_000)))}>
+    <button on.click={editing.record_and_play(random_song(Random.below(1_000_000_000)))}>
       <Icon name={icons.dices}/>"Surprise me"
     </button>
     <button aria-label="Copy link" on.click={keeping.copy_link(studio.song)}>

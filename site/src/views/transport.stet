@@ -1,5 +1,6 @@
 // The controls that play the song.
 import icons { Icon }
+import ../editing
 import ../rules/song { Scale, fastest_tempo, slowest_tempo }
 import ../studio
 
@@ -24,11 +25,11 @@ pub view Transport() {
         min={slowest_tempo}
         max={fastest_tempo}
         value={studio.song.tempo}
-        on.input={studio.set_tempo(value)}
+        on.input={editing.set_tempo(value)}
       />
       <span>"{studio.song.tempo} beats a minute"</span>
     </div>
-    <select aria-label="Scale" value={studio.song.scale} on.change={studio.set_scale(value)}>
+    <select aria-label="Scale" value={studio.song.scale} on.change={editing.set_scale(value)}>
       for scale in Scale.all { <option value={scale.name}>"{scale.label} scale"</option> }
     </select>
   </div>
