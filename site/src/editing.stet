@@ -1,5 +1,6 @@
 // The player's changes to the song, and their choice of another. Each is recorded for Undo, and the
 // names of the last few functions say which also save the song or start the music.
+import ./build_tempo
 import ./keeping { OpenSong }
 import ./rules/band { Instrument, Part, Trigger }
 import ./rules/chain { Chain }
@@ -8,11 +9,6 @@ import ./rules/group { Headcount, Person, group_count }
 import ./rules/song { Scale, Song, Tempo }
 import ./studio
 import ./undoing { SongChange }
-
-// Where the player last put the tempo's slider, since a song was opened.
-var slid_to: Tempo? = none
-
-pub live is_tempo_chosen = @slid_to == studio.song.tempo
 
 pub fn toggle_squeeze(person: Person) { change_chain(studio.chain.with_squeeze_toggled(person)) }
 
@@ -58,7 +54,7 @@ pub fn set_scale(scale: Scale) { record_and_save(Song { ..studio.song, scale }) 
 pub fn set_tempo(tempo: Tempo) {
   if tempo == studio.song.tempo { return }
   record_and_save(Song { ..studio.song, tempo }, by: :slide)
-  @slid_to = tempo
+  build_tempo.note_slide(tempo)
 }
 
 fn record_and_save(changed: Song, by: SongChange = :press) {
@@ -85,7 +81,7 @@ pub fn record_and_play(tune: Song) {
 }
 
 fn play_from_start() {
-  @slid_to = none
+  build_tempo.note_new_song()
   studio.rewind()
   studio.play()
 }

@@ -1,4 +1,5 @@
 // The rhythm that the player is entering, and the chain that would play it.
+import ./build_tempo
 import ./editing
 import ./keeping
 import ./rules/arranging { Arrangement, arrange }
@@ -14,7 +15,7 @@ import ./undoing { RhythmChange }
 data Built { chain: Chain, steps: List<Bool> }
 
 // What Undo has to put back for the next build to be as it would have been.
-pub data Entry { draft: Draft, is_tempo_new: Bool }
+pub data Entry { draft: Draft, is_fresh: Bool }
 
 pub var draft = keeping.opening_draft()
 var taps = Taps()
@@ -23,10 +24,7 @@ var built: Built? = none
 // Whether the run had taps that didn't fit.
 pub var is_cut_short = false
 
-// Whether the draft's tempo is newer than the last build.
-var is_tempo_new = @draft.tempo is not none
-
-pub live entry = Entry { draft: @draft, is_tempo_new: @is_tempo_new }
+pub live entry = Entry { draft: @draft, is_fresh: build_tempo.is_rhythm_fresh }
 live rhythm = Rhythm.of(@draft.steps)
 
 // This is none if the pad is empty, or if the draft needs more people than fit.
@@ -65,12 +63,10 @@ pub fn tap(time_ms: F64) {
   Speaker.wake()
   Speaker.strike(:woodblock, 0, 0s)
   heard = @taps.add(time_ms)
-  record_and_save(
-    Draft { ..@draft, steps: heard.steps, tempo: heard.tempo },
-    by: :run(@taps.began_ms),
-  )
+  tapped = Draft { ..@draft, steps: heard.steps, tempo: heard.tempo }
+  record_and_save(tapped, by: :run(@taps.began_ms))
   @is_cut_short = heard.is_cut_short
-  @is_tempo_new = true
+  build_tempo.note_fresh_rhythm()
 }
 
 // A step past the end lengthens the rhythm, with rests up to it.
@@ -103,13 +99,9 @@ pub fn clear() {
 
 pub fn enter_example() {
   stop_tapping()
-  record_and_save(Draft {
-    ..@draft,
-    steps: "x.xxx.x...x.x.".bytes.map(mark => mark == 'x'),
-    tempo: 320,
-  })
-
-  @is_tempo_new = true
+  steps = "x.xxx.x...x.x.".bytes.map(mark => mark == 'x')
+  record_and_save(Draft { ..@draft, steps, tempo: 320 })
+  build_tempo.note_fresh_rhythm()
 }
 
 pub fn set_ending(ending: Ending) { record_and_save(Draft { ..@draft, ending }) }
@@ -132,20 +124,14 @@ pub fn restore(restored: Entry) {
 
   stop_tapping()
   set_and_save(restored.draft)
-  @is_tempo_new = restored.is_tempo_new
+  build_tempo.note_restored_rhythm(restored.is_fresh)
 }
 
 pub fn build() {
   Arrangement { chain, band } = @found else return
-
-  // If the player has changed the tempo since the last build, this one shouldn't change it back.
-  if editing.is_tempo_chosen and not @is_tempo_new {
-    set_and_save(Draft { ..@draft, tempo: studio.song.tempo })
-  }
-
-  @is_tempo_new = false
-  tempo = @draft.tempo else studio.song.tempo
-  editing.record_save_and_play(Song { ..studio.song, chain, band, tempo })
+  tempo = build_tempo.choose(@draft.tempo)
+  set_and_save(Draft { ..@draft, tempo: tempo.for_rhythm })
+  editing.record_save_and_play(Song { ..studio.song, chain, band, tempo: tempo.for_song })
   @built = Built { chain, steps: @draft.steps }
   stop_tapping()
 }
