@@ -130,6 +130,7 @@ The program is in site/src, and app.stet puts the page together.
 | keeping.stet | Whose song is open, saving, and links |
 | tapping.stet | The rhythm on the pad, and building its chain |
 | build_tempo.stet | Which tempo a build takes |
+| marking.stet | What the score marks and the pad lights |
 | undoing.stet | One history for the song and the rhythm |
 | downloading.stet, keys.stet | The files, and the shortcuts |
 | sound/ | The synthesis, the speaker, and the recorder of sound files |

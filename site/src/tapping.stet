@@ -2,8 +2,8 @@
 import ./build_tempo
 import ./editing
 import ./keeping
+import ./marking
 import ./rules/arranging { Arrangement, arrange }
-import ./rules/chain { Chain }
 import ./rules/draft { Draft }
 import ./rules/rhythm { Ending, Rhythm, max_steps, shortest_chain }
 import ./rules/song { Song }
@@ -12,14 +12,11 @@ import ./sound/speaker { Speaker }
 import ./studio
 import ./undoing { RhythmChange }
 
-data Built { chain: Chain, steps: List<Bool> }
-
 // What Undo has to put back for the next build to be as it would have been.
 pub data Entry { draft: Draft, is_fresh: Bool }
 
 pub var draft = keeping.opening_draft()
 var taps = Taps()
-var built: Built? = none
 
 // Whether the run had taps that didn't fit.
 pub var is_cut_short = false
@@ -35,27 +32,6 @@ pub live fits_only_once = @found is none
   and @draft.ending == :repeat
   and @rhythm is some(rhythm)
   and shortest_chain(rhythm, :wander) is not none
-
-// The last build's rhythm, while its chain is on the stage. Otherwise it's empty.
-live built_steps: List<Bool> = if @built is some(built) and built.chain == studio.start {
-  built.steps
-} else {
-  []
-}
-
-// Whether the stage has the draft's chain, however it got there.
-live is_staged = @found?.chain == studio.start or @built_steps == @draft.steps
-
-// How many of the stage's first beats are the player's rhythm. A draft that has been made shorter
-// or longer since its build may still have the same chain.
-pub live staged_count = max(@built_steps.size, if @is_staged { @draft.steps.size } else { 0 })
-
-// The draft's step that the stage is playing, if it's playing the draft.
-pub live current_step: Int? = if @is_staged and studio.playhead.beat < @draft.steps.size {
-  studio.playhead.beat
-} else {
-  none
-}
 
 pub fn tap(time_ms: F64) {
   // It's hard to tap one rhythm while hearing another.
@@ -132,7 +108,7 @@ pub fn build() {
   tempo = build_tempo.choose(@draft.tempo)
   set_and_save(Draft { ..@draft, tempo: tempo.for_rhythm })
   editing.record_save_and_play(Song { ..studio.song, chain, band, tempo: tempo.for_song })
-  @built = Built { chain, steps: @draft.steps }
+  marking.note_build(chain, @draft.steps)
   stop_tapping()
 }
 

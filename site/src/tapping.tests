@@ -2,6 +2,7 @@ import random
 import test_tabs { BrowserTab, css, open_tab, wait }
 import ./playing { enter, go_to, pick, tap_at, two_claves }
 import ./reading { draft, hands, song_in, text_of }
+import ./rules/chain { Chain }
 import ./rules/rhythm { Ending }
 import ./rules/sketches { marks }
 import ./rules/song_code { decode }

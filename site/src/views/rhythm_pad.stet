@@ -1,5 +1,6 @@
 // Where the player taps in a rhythm, corrects it, and has its chain built.
 import icons
+import ../marking
 import ../rules/chain { Chain }
 import ../rules/cycle { falls_silent, find_cycle }
 import ../rules/group { max_people }
@@ -87,7 +88,7 @@ view Steps() {
       <button
         class="plain step"
         class.entered={step < steps.size}
-        class.current={tapping.current_step == step}
+        class.current={marking.lit_step == step}
         aria-label="Step {step + 1}"
         aria-pressed={steps.get(step) == true}
         on.click={tapping.toggle_step(step)}

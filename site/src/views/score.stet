@@ -1,9 +1,9 @@
 // Writes out what the band plays, a page at a time.
 import widgets/list_keys
+import ../marking
 import ../rules/band { Instrument, Note, notes_for }
 import ../rules/beat_number { BeatNumber }
 import ../studio
-import ../tapping
 
 const page_size = 32
 
@@ -36,8 +36,8 @@ pub view Score() {
         width="{across(1)}%"
         height="100%"
       />
-      if @first == 0 and tapping.staged_count > 0 {
-        <TappedPart step_count={tapping.staged_count}/>
+      if @first == 0 and marking.marked_count > 0 {
+        <TappedPart step_count={marking.marked_count}/>
       }
       for instrument in Instrument.all {
         <line
@@ -118,7 +118,7 @@ view Barline(beat: Size) {
   if studio.cycle.position(beat) == 0 and studio.cycle.length > 1 {
     <line class="barline" y2="100%"/>
     // The label is left out where it would run into another.
-    if studio.cycle.length >= 5 and (beat >= page_size or tapping.staged_count == 0) {
+    if studio.cycle.length >= 5 and (beat >= page_size or marking.marked_count == 0) {
       <text x="6" y="13">"Loop {(beat - studio.cycle.lead_in) / studio.cycle.length + 1}"</text>
     }
   }
