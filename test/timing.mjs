@@ -96,3 +96,35 @@ test("the notes of a long suspension don't all come out when it ends", async (t)
   await tab.run("tape.wait(4100)");
   assert.deepEqual(await tab.run("tape.strikesMs"), [0, 4560, 5060]);
 });
+
+for (const [ms, heard] of [[95, [1100, 1100]], [105, [1110]], [125, []]]) {
+  test(`a tap's note waits only 100 ms, if the sound takes ${ms} ms to resume`, async (t) => {
+    const tab = await open(t, ring([], 120));
+    await tab.click("One beat");
+    await tab.run(`tape.suspend(${ms}), tape.wait(1000)`);
+    await tab.click("Tap");
+
+    // A second press doesn't drop the first one's note, as it would before the sound had started.
+    await tab.run("tape.wait(20)");
+    await tab.click("Tap");
+    await tab.run("tape.wait(1000)");
+    assert.deepEqual(await tab.run("tape.strikesMs"), heard);
+  });
+}
+
+test("a first click's note waits for as long as the sound takes to start", async (t) => {
+  const tab = await open(t, ring(["woodblock"], 120));
+  await tab.run("tape.startLate(5000)");
+  await tab.click("One beat");
+  await tab.run("tape.wait(6000)");
+  assert.deepEqual(await tab.run("tape.strikesMs"), [5000]);
+});
+
+test("the stage doesn't wait for sound in a browser that has none", async (t) => {
+  const tab = await open(t, ring(["woodblock"], 120));
+  await tab.run("delete window.AudioContext");
+  await tab.click("Play");
+  await tab.run("tape.wait(600)");
+  assert.equal(await tab.run("document.querySelector('.progress').textContent"), "On beat 2");
+  assert.deepEqual(await tab.run("tape.strikesMs"), []);
+});
