@@ -1,6 +1,6 @@
 import random
 import test_tabs { BrowserTab, css, open_tab, role, wait }
-import ./playing { go_to, submit }
+import ./playing { go_to, pick, submit }
 import ./reading { draft, hands, passage_in, text_of, tied }
 import ./rules/sketches { marks, sketch_of }
 import ./sound/listening { FakeSpeaker }
@@ -83,8 +83,7 @@ test "the help opens and closes" {
 test "sixteen people fit on a phone and a tablet" {
   tab = open_tab("/")
   tab.resize(each(360, 720), 800)
-  tab.click("Tunes")
-  tab.click("All Night Long")
+  pick(tab, "All Night Long")
   expect not tab.overflows_horizontally(css("html"))
   (place, peg) =
     (tab.bounding_box(css(".place:last-child")), tab.bounding_box("Chime watches person 16"))

@@ -1,11 +1,11 @@
 import random
 import test_tabs { BrowserTab, css, open_tab, wait }
-import ./playing { enter, tap_out }
+import ./playing { enter, pick, tap_out }
 import ./reading { draft, hands, song_in, text_of, tied }
 import ./sound/listening { FakeSpeaker }
 import ./sound/speaker { Speaker }
 
-with test_tabs
+with test_tabs, Speaker = FakeSpeaker {}
 
 const link = "/?song=3.1.6.2.90-0.0.0-3.2.0-0.0.0-4.0.1-0.0.0-0.0.0"
 
@@ -70,8 +70,7 @@ test "two tabs keep their own songs, and the latest change is the one that's sav
 test "choosing the tune that's already open doesn't replace another tab's change" {
   (first, second) = (open_tab("/"), open_tab("/"))
   second.click("String from person 2")
-  first.click("Tunes")
-  first.click("Lantern Walk")
+  pick(first, "Lantern Walk")
   expect tied(open_tab("/")) == "2 3 7"
 }
 
@@ -131,8 +130,7 @@ fn make(move: Move, tab: BrowserTab, edit dice: random.Rng) {
   }
 }
 
-test "whatever two tabs do, a saved song is replaced only where it was open or is offered back"
-    with test_tabs, Speaker = FakeSpeaker {} {
+test "whatever two tabs do, a saved song is replaced only where it was open or is offered back" {
   set_time_limit(120s)
   var dice = random.new(each(0..3))
   tabs = [open_tab("/"), open_tab(link)]
@@ -164,8 +162,7 @@ test "a rhythm and its switch outlast a reload, and so does Clear" {
   expect tab.is_visible("0 steps")
 }
 
-test "a rhythm that Undo brought back has the tempo of its taps after a reload"
-    with test_tabs, Speaker = FakeSpeaker {} {
+test "a rhythm that Undo brought back has the tempo of its taps after a reload" {
   tab = open_tab("/")
   tap_out(tab, "xx.x")
   for button in ["Clear", "Undo"] { tab.click(button) }
@@ -175,8 +172,7 @@ test "a rhythm that Undo brought back has the tempo of its taps after a reload"
   expect tab.value("Tempo") == "240" and text_of(tab, ".length") == "3 beats"
 }
 
-test "a rhythm keeps the tempo that it was last built at, even if the slider moves after a reload"
-    with test_tabs, Speaker = FakeSpeaker {} {
+test "a rhythm keeps the tempo that it was last built at, even if the slider moves after a reload" {
   tab = open_tab("/")
   for button in ["Shave and a Haircut", "Build the shortest chain"] { tab.click(button) }
   tab.type("Tempo", "100")
@@ -208,16 +204,14 @@ test "a saved rhythm keeps its meaning, and a damaged one gives an empty pad bes
   }
 }
 
-test "Shave and a Haircut has the chain that it had when the pad held one bar"
-    with test_tabs, Speaker = FakeSpeaker {} {
+test "Shave and a Haircut has the chain that it had when the pad held one bar" {
   tab = open_tab("/")
   for button in ["Shave and a Haircut", "Build the shortest chain"] { tab.click(button) }
   expect tab.is_visible("14 steps") and tab.is_visible("8 people")
   expect tied(tab) == "3 4 7 8" and text_of(tab, ".length") == "217 beats"
 }
 
-test "a song and a rhythm that were saved when the pad held one bar open as they were"
-    with test_tabs, Speaker = FakeSpeaker {} {
+test "a song and a rhythm that were saved when the pad held one bar open as they were" {
   song = "8.186.204.0.320-208.3.0-240.4.0-160.3.0-128.0.0-192.3.0-136.3.0"
   steps = "true,false,true,true,true,false,true,false,false,false,true,false,true,false"
   ending = each("wander", "repeat")
@@ -251,8 +245,7 @@ fn rhythm_in(tab: BrowserTab) -> (Text, Bool) {
   (draft(tab), tab.is_checked("Make them repeat it"))
 }
 
-test "whatever two tabs do, a fresh visit shows the rhythm that was last changed"
-    with test_tabs, Speaker = FakeSpeaker {} {
+test "whatever two tabs do, a fresh visit shows the rhythm that was last changed" {
   set_time_limit(120s)
   var dice = random.new(each(0..3))
   tabs = [open_tab("/"), open_tab(link)]
@@ -285,24 +278,20 @@ test "whatever two tabs do, a fresh visit shows the rhythm that was last changed
   }
 }
 
-test "listening to a tune and a surprise leaves one's own song saved"
-    with test_tabs, Speaker = FakeSpeaker {} {
+test "listening to a tune and a surprise leaves one's own song saved" {
   tab = open_tab("/")
-  for button in ["String from person 1", "Tunes", "Four Friends", "Surprise me", "Undo", "Step 1"] {
-    tab.click(button)
-  }
-
+  tab.click("String from person 1")
+  pick(tab, "Four Friends")
+  for button in ["Surprise me", "Undo", "Step 1"] { tab.click(button) }
   tab.reload()
   expect tab.is_visible("7 people") and tied(tab) == "1 3 7" and draft(tab) == "x"
 }
 
-test "the first change to a tune saves it, and offers back the song that it replaced"
-    with test_tabs, Speaker = FakeSpeaker {} {
+test "the first change to a tune saves it, and offers back the song that it replaced" {
   tab = open_tab("/")
-  for button in ["String from person 1", "Tunes", "Four Friends", "Mute Chime"] {
-    tab.click(button)
-  }
-
+  tab.click("String from person 1")
+  pick(tab, "Four Friends")
+  tab.click("Mute Chime")
   expect tab.is_visible("This song has replaced the one that was saved in this browser.")
   if each(true, false) {
     tab.click("Bring it back")
@@ -316,12 +305,12 @@ test "the first change to a tune saves it, and offers back the song that it repl
   }
 }
 
-test "Undo saves one's own song when it lands on it, and not a tune or a link that's unchanged"
-    with test_tabs, Speaker = FakeSpeaker {} {
+test "Undo saves one's own song when it lands on it, and not a tune or a link that's unchanged" {
   tab = open_tab("/")
   tab.click("String from person 1")
   own = song_in(tab)
-  for button in ["Tunes", "Four Friends", "Mute Chime"] { tab.click(button) }
+  pick(tab, "Four Friends")
+  tab.click("Mute Chime")
   muted = song_in(tab)
   for (button, saved) in [("Undo", muted), ("Undo", own), ("Redo", own), ("Redo", muted)] {
     tab.click(button)
@@ -335,19 +324,17 @@ test "Undo saves one's own song when it lands on it, and not a tune or a link th
   expect tab.stored(:local, "song") == changed
 }
 
-test "a reload on a tune that was picked from a link opens one's own song, and Copy link the tune"
-    with test_tabs, Speaker = FakeSpeaker {} {
+test "a reload on a tune that was picked from a link opens one's own song, and Copy link the tune" {
   tab = open_tab("/")
   tab.click("String from person 1")
   tab.visit(link)
-  for button in ["Tunes", "Four Friends"] { tab.click(button) }
+  pick(tab, "Four Friends")
   expect song_in(tab) == encode(tunes.all[1].song)
   tab.reload()
   expect tied(tab) == "1 3 7"
 }
 
-test "a song that only the address has outlasts listening"
-    with test_tabs, Speaker = FakeSpeaker {} {
+test "a song that only the address has outlasts listening" {
   tab = open_tab("/")
   tab.set_storage_full(true)
   for button in ["String from person 1", "Surprise me"] { tab.click(button) }
@@ -356,8 +343,7 @@ test "a song that only the address has outlasts listening"
   expect tied(tab) == "1 3 7"
 }
 
-test "after a reload, a song that only the address has counts as a link"
-    with test_tabs, Speaker = FakeSpeaker {} {
+test "after a reload, a song that only the address has counts as a link" {
   tab = open_tab("/")
   tab.set_storage_full(true)
   for button in ["String from person 1", "Surprise me"] { tab.click(button) }
@@ -367,8 +353,7 @@ test "after a reload, a song that only the address has counts as a link"
   expect not tab.address().contains("song=")
 }
 
-test "a build saves its song, even if a link has that very song open"
-    with test_tabs, Speaker = FakeSpeaker {} {
+test "a build saves its song, even if a link has that very song open" {
   tab = open_tab("/")
   for button in ["Shave and a Haircut", "Build the shortest chain"] { tab.click(button) }
   built = song_in(tab) else panic("it was copied")
@@ -378,8 +363,7 @@ test "a build saves its song, even if a link has that very song open"
   expect tab.stored(:local, "song") == built and tab.is_visible("Bring it back")
 }
 
-test "a build that changes nothing in one's own song doesn't replace another tab's change"
-    with test_tabs, Speaker = FakeSpeaker {} {
+test "a build that changes nothing in one's own song doesn't replace another tab's change" {
   first = open_tab("/")
   for button in ["Shave and a Haircut", "Build the shortest chain"] { first.click(button) }
   expect first.is_visible("8 people")
@@ -410,12 +394,7 @@ fn only_listen(tab: BrowserTab, edit dice: random.Rng) -> Bool {
       tab.click("Redo")
       depth += 1
     } else {
-      if dice.below(2) == 0 {
-        tab.click("Surprise me")
-      } else {
-        for button in ["Tunes", "Four Friends"] { tab.click(button) }
-      }
-
+      if dice.below(2) == 0 { tab.click("Surprise me") } else { pick(tab, "Four Friends") }
       if song_in(tab) != before {
         depth += 1
         deepest = depth
@@ -428,8 +407,7 @@ fn only_listen(tab: BrowserTab, edit dice: random.Rng) -> Bool {
   depth > 0
 }
 
-test "whatever two tabs have done, listening saves nothing, and the first change after it does"
-    with test_tabs, Speaker = FakeSpeaker {} {
+test "whatever two tabs have done, listening saves nothing, and the first change after it does" {
   set_time_limit(120s)
   var dice = random.new(each(0..3))
   tabs = [open_tab("/"), open_tab(link)]
@@ -454,15 +432,13 @@ test "whatever two tabs have done, listening saves nothing, and the first change
   }
 }
 
-test "the notice that offers a song back is clear of Build, and of every other control"
-    with test_tabs, Speaker = FakeSpeaker {} {
+test "the notice that offers a song back is clear of Build, and of every other control" {
   tab = open_tab("/")
   (width, height) = each((1280, 800), (900, 700), (390, 800))
   tab.resize(width, height)
-  for button in ["String from person 1", "Tunes", "Four Friends", "Pause", "Mute Chime"] {
-    tab.click(button)
-  }
-
+  tab.click("String from person 1")
+  pick(tab, "Four Friends")
+  for button in ["Pause", "Mute Chime"] { tab.click(button) }
   wait(1s)
   tab.scroll_by(css(".hint", showing: "Peg the hands"), 0.0, -5000.0)
   notice = tab.bounding_box(css(".toast"))
@@ -472,11 +448,12 @@ test "the notice that offers a song back is clear of Build, and of every other c
   expect not tab.bounding_box("Build the shortest chain").overlaps(tab.bounding_box(css(".toast")))
 }
 
-test "several notices leave Play and Build clear" with test_tabs, Speaker = FakeSpeaker {} {
+test "several notices leave Play and Build clear" {
   tab = open_tab("/")
   tab.click("String from person 1")
   for tune in ["Four Friends", "Temple Rain", "Round and Round"] {
-    for button in ["Tunes", tune, "Mute Chime", "Pause"] { tab.click(button) }
+    pick(tab, tune)
+    for button in ["Mute Chime", "Pause"] { tab.click(button) }
   }
 
   wait(1s)

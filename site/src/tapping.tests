@@ -108,7 +108,7 @@ test "a shorter or a longer rhythm with the same chain is lit too, and both are 
   }
 }
 
-fn opening_chain(tab: BrowserTab) -> Chain {
+fn starting_chain(tab: BrowserTab) -> Chain {
   code = song_in(tab) else panic("a link was copied")
   (decode(code) else panic("the page's own link is whole")).chain
 }
@@ -140,10 +140,10 @@ test "however the pad and the stage came to match, the rhythm is lit and marked,
       last_build = none
     } else if tab.is_enabled(button) {
       tab.click(button)
-      if button == "Build the shortest chain" { last_build = (opening_chain(tab), draft(tab)) }
+      if button == "Build the shortest chain" { last_build = (starting_chain(tab), draft(tab)) }
     }
 
-    (chain, steps) = (opening_chain(tab), draft(tab))
+    (chain, steps) = (starting_chain(tab), draft(tab))
     var played = List<Text>()
     if chain_for_pad(tab) == chain { played.push(steps) }
     if last_build is some((built_chain, built_steps)) and built_chain == chain {

@@ -1,12 +1,12 @@
 import ./sketches { marks, sketch_of }
 
-fn tap_at(times_ms: [Int]) -> Transcript {
+fn transcript_at(times_ms: [Int]) -> Transcript {
   var taps = Taps(), transcript = Transcript { steps: [] }
   for time in times_ms { transcript = taps.add(F64(time)) }
   transcript
 }
 
-fn steps_at(times_ms: [Int]) -> Text { sketch_of(tap_at(times_ms).steps) }
+fn steps_at(times_ms: [Int]) -> Text { sketch_of(transcript_at(times_ms).steps) }
 
 test "well-known rhythms are recognized at any speed, though the taps wobble" {
   two_bars = "x..x..x...x.x...x..x...x..x.x"
@@ -22,8 +22,8 @@ test "well-known rhythms are recognized at any speed, though the taps wobble" {
 }
 
 test "the tempo is that of the taps" {
-  expect tap_at([0, 500, 750, 1000]).tempo == 240
-  expect tap_at([700]) == Transcript { steps: [true] }
+  expect transcript_at([0, 500, 750, 1000]).tempo == 240
+  expect transcript_at([700]) == Transcript { steps: [true] }
 }
 
 test "a long pause starts again, and two fingers count once" {
@@ -32,8 +32,8 @@ test "a long pause starts again, and two fingers count once" {
 }
 
 test "taps after step 32 are left out, and that's reported" {
-  expect not tap_at(List.filled_by(32, at => at * 200)).is_cut_short
-  expect tap_at(List.filled_by(each(33, 80), at => at * 200)).is_cut_short
+  expect not transcript_at(List.filled_by(32, at => at * 200)).is_cut_short
+  expect transcript_at(List.filled_by(each(33, 80), at => at * 200)).is_cut_short
   expect steps_at([0, 600, 1200, 2000, 2400, 3200, 3800, 4400, 5200, 5600, 6400])
     == "x..x..x...x.x...".repeat(2)
 }
@@ -41,22 +41,22 @@ test "taps after step 32 are left out, and that's reported" {
 test "a tap on step 32 is kept, and one that's nearer to step 33 is late" {
   times = List.filled_by(29, at => at * 250)
   expect steps_at(times + [7750]) == "x".repeat(29) + "..x"
-  expect not tap_at(times + [7860]).is_cut_short
-  expect tap_at(times + [7890])
+  expect not transcript_at(times + [7860]).is_cut_short
+  expect transcript_at(times + [7890])
     == Transcript { steps: marks("x".repeat(29) + "..."), tempo: 240, is_cut_short: true }
 }
 
 test "a finer beat is taken only if every tap still fits on the pad" {
   times = List.filled_by(17, at => at * 500)
   expect steps_at(times[..16] + [7750]) == "x.".repeat(15) + "xx"
-  expect tap_at(times + [8250, 8750])
+  expect transcript_at(times + [8250, 8750])
     == Transcript { steps: marks("x".repeat(17).pad_end(32, '.')), tempo: 120, is_cut_short: true }
 }
 
 type Gap = Int where 50 <= it <= 2000
 
 test "no tap is lost without a word" (gaps: List<Gap>) {
-  transcript = tap_at(List.filled_by(gaps.size + 1, at => gaps[..at].sum(gap => Int(gap))))
+  transcript = transcript_at(List.filled_by(gaps.size + 1, at => gaps[..at].sum(gap => Int(gap))))
   expect (transcript.steps.count(is_hit => is_hit) == gaps.size + 1) != transcript.is_cut_short
 }
 

@@ -1,6 +1,6 @@
 import random
 import test_tabs { BrowserTab, css, open_tab, wait }
-import ../playing { enter, go_to, tap_out, two_claves }
+import ../playing { enter, go_to, pick, tap_out, two_claves }
 import ../reading { draft, hands, song_in, text_of, tied }
 import ../rules/sketches { marks, sketch_of }
 import ../sound/listening { FakeSpeaker, heard }
@@ -249,7 +249,7 @@ test "a rhythm that's built again after Undo or another tune still has the tempo
   tab = open_tab("/")
   tap_out(tab, "x.xx")
   tab.click("Build the shortest chain")
-  for button in each(List.filled(1, "Undo"), ["Tunes", "Temple Rain"]) { tab.click(button) }
+  if each(true, false) { tab.click("Undo") } else { pick(tab, "Temple Rain") }
   tab.click("Build the shortest chain")
   expect tab.value("Tempo") == "240"
 }
@@ -322,7 +322,10 @@ test "whatever comes between builds, a rhythm's tempo is one that the player gav
         :redo => if moves_rhythm(tab, "Redo") {
           past.push(replace(edit given, future.pop() else panic("it was undone")))
         }
-        :tune => for button in ["Tunes", "Temple Rain", "Pause"] { tab.click(button) }
+        :tune => {
+          pick(tab, "Temple Rain")
+          tab.click("Pause")
+        }
         :step => {
           tab.click("Step 3")
           past.push(given)

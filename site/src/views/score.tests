@@ -7,8 +7,8 @@ import ../sound/speaker { Speaker }
 
 with test_tabs, Speaker = FakeSpeaker {}
 
-// Which of eight beats have a mark.
-fn marks(tab: BrowserTab, selector: Str, from: Int) -> Text {
+// Which of eight beats have this drawn in their column, as in "x..x...x".
+fn beats_with(tab: BrowserTab, selector: Str, from: Int) -> Text {
   sketch_of(List.filled_by(8, at => tab.count(css("[data-beat='{from + at}'] {selector}")) == 1))
 }
 
@@ -24,9 +24,11 @@ test "the score turns its page, and keeps its place in the loop" {
 
   // This leaves a ring of seven, in which persons 1 and 5 both squeeze on beats 1 and 5.
   tab.click("String from person 3")
-  expect marks(tab, ".bass_drum", 1) == "x...x..x" and marks(tab, ".barline", 1) == "x......x"
+  expect beats_with(tab, ".bass_drum", 1) == "x...x..x"
+    and beats_with(tab, ".barline", 1) == "x......x"
   for _ in 0..33 { tab.click("One beat") }
-  expect marks(tab, ".bass_drum", 33) == "x..x...x" and marks(tab, ".barline", 33) == "...x...."
+  expect beats_with(tab, ".bass_drum", 33) == "x..x...x"
+    and beats_with(tab, ".barline", 33) == "...x...."
   expect text_of(tab, "[data-beat='36'] text") == "Loop 6"
   expect tab.attribute(css(".cursor"), "x") == "3.125%"
 }
@@ -38,8 +40,9 @@ test "a later page of the score allows for a lead-in" {
   // on.
   tab.click("String from person 7")
   for _ in 0..32 { tab.click("One beat") }
-  expect marks(tab, ".low_bell", 33) == "..x..x.." and marks(tab, ".barline", 33) == ".x..x..x"
-  expect marks(tab, ".shaker", 33) == "xx.xx.xx"
+  expect beats_with(tab, ".low_bell", 33) == "..x..x.."
+    and beats_with(tab, ".barline", 33) == ".x..x..x"
+  expect beats_with(tab, ".shaker", 33) == "xx.xx.xx"
 }
 
 test "pressing a column goes to its beat, on any page of the score" {

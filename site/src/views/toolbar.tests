@@ -1,4 +1,5 @@
 import test_tabs { open_tab }
+import ../playing { pick }
 import ../reading { draft, hands, text_of, tied }
 import ../sound/listening { FakeSpeaker }
 import ../sound/speaker { Speaker }
@@ -8,8 +9,7 @@ with test_tabs, Speaker = FakeSpeaker {}
 test "each tune plays from its start, and has the loop that the menu promised" {
   tab = open_tab("/")
   for tune in tunes.all {
-    tab.click("Tunes")
-    tab.click(tune.title)
+    pick(tab, tune.title)
     expect tune.blurb.ends_with(" {text_of(tab, ".length")}")
     expect tab.is_visible("Pause") and tab.is_visible("On beat 1")
   }
