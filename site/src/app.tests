@@ -1,5 +1,5 @@
 import random
-import test_tabs { BrowserTab, css, open_tab, role, wait }
+import test_tabs { BrowserTab, css, open_tab }
 import ./playing { go_to, pick, submit }
 import ./reading { draft, hands, passage_in, text_of, tied }
 import ./rules/sketches { marks, sketch_of }
@@ -17,67 +17,6 @@ test "README.md's example runs as shown" {
   expect tab.is_visible("4 people") and tied(tab) == "3 4" and tab.is_visible("Pause")
   expect text_of(tab, ".figures h2, .length") == "Repeats every 15 beats"
   expect tab.is_visible("That's the longest loop that 4 people can make.")
-}
-
-test "the keys play, step, rewind, undo and redo" {
-  tab = open_tab("/")
-  tab.press("b")
-  expect hands(tab) == ".x..xx."
-  tab.press("r")
-  expect hands(tab) == "x..xx.."
-  tab.click("String from person 1")
-  tab.press("ctrl+z")
-  expect tied(tab) == "3 7"
-  tab.press("ctrl+shift+z")
-  expect tied(tab) == "1 3 7"
-  tab.press("p")
-  expect tab.is_visible("Pause")
-}
-
-test "T taps once, however long it's held" {
-  tab = open_tab("/")
-  tab.key_down("t")
-  wait(300ms)
-  tab.key_repeat("t")
-  tab.key_up("t")
-  for _ in 0..2 {
-    wait(300ms)
-    tab.press("t")
-  }
-
-  expect text_of(tab, ".step[aria-pressed=true]") == "1 3 4"
-}
-
-test "T doesn't tap while the help or the Tunes menu is open" {
-  tab = open_tab("/")
-  for button in ["How it works", "Tunes"] {
-    tab.click(button)
-    tab.press("t")
-    tab.press("escape")
-    expect draft(tab) == ""
-  }
-
-  tab.press("t")
-  expect draft(tab) == "x"
-}
-
-test "holding P doesn't pause the music again" {
-  tab = open_tab("/")
-  tab.key_down("p")
-  tab.key_repeat("p")
-  tab.key_up("p")
-  expect tab.is_visible("Pause")
-}
-
-test "the help opens and closes" {
-  tab = open_tab("/")
-  tab.click("How it works")
-  for words in ["Tap a rhythm", "32 steps", "press its column", "Download MIDI", "Download sound"] {
-    expect tab.has_text(role(:dialog), words)
-  }
-
-  tab.click("Close")
-  expect tab.count(role(:dialog)) == 0
 }
 
 test "sixteen people fit on a phone and a tablet" {

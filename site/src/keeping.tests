@@ -1,6 +1,6 @@
 import random
 import test_tabs { BrowserTab, css, open_tab, wait }
-import ./playing { enter, pick, tap_out }
+import ./playing { enter, pick }
 import ./reading { draft, hands, song_in, text_of, tied }
 import ./sound/listening { FakeSpeaker }
 import ./sound/speaker { Speaker }
@@ -162,27 +162,6 @@ test "a rhythm and its switch outlast a reload, and so does Clear" {
   expect tab.is_visible("0 steps")
 }
 
-test "a rhythm that Undo brought back has the tempo of its taps after a reload" {
-  tab = open_tab("/")
-  tap_out(tab, "xx.x")
-  for button in ["Clear", "Undo"] { tab.click(button) }
-  tab.reload()
-  tab.click("Build the shortest chain")
-  expect tab.is_visible("2 people") and tied(tab) == "1 2"
-  expect tab.value("Tempo") == "240" and text_of(tab, ".length") == "3 beats"
-}
-
-test "a rhythm keeps the tempo that it was last built at, even if the slider moves after a reload" {
-  tab = open_tab("/")
-  for button in ["Shave and a Haircut", "Build the shortest chain"] { tab.click(button) }
-  tab.type("Tempo", "100")
-  tab.click("Build the shortest chain")
-  tab.reload()
-  tab.type("Tempo", "500")
-  tab.click("Build the shortest chain")
-  expect tab.value("Tempo") == "100"
-}
-
 test "a saved rhythm keeps its meaning, and a damaged one gives an empty pad beside the song" {
   saved = `{"steps":[true,false],"tempo":90,"ending":"repeat"}`
   tab = open_tab("/")
@@ -202,13 +181,6 @@ test "a saved rhythm keeps its meaning, and a damaged one gives an empty pad bes
     tab.reload()
     expect rhythm_in(tab) == ("", false) and tab.is_visible("7 people") and tied(tab) == "1 3 7"
   }
-}
-
-test "Shave and a Haircut has the chain that it had when the pad held one bar" {
-  tab = open_tab("/")
-  for button in ["Shave and a Haircut", "Build the shortest chain"] { tab.click(button) }
-  expect tab.is_visible("14 steps") and tab.is_visible("8 people")
-  expect tied(tab) == "3 4 7 8" and text_of(tab, ".length") == "217 beats"
 }
 
 test "a song and a rhythm that were saved when the pad held one bar open as they were" {

@@ -47,3 +47,9 @@ pub fn choose(tab: BrowserTab, from: Int, to: Int) {
   submit(tab, "From", "{from}")
   submit(tab, "To", "{to}")
 }
+
+// The pad doesn't show its tempo, but a build takes it.
+pub fn built_tempo(tab: BrowserTab) -> Text {
+  tab.click("Build the shortest chain")
+  tab.value("Tempo")
+}

@@ -29,3 +29,14 @@ pub fn song_in(tab: BrowserTab) -> Text? {
 }
 
 pub fn text_of(tab: BrowserTab, selector: Str) -> Text { tab.texts(css(selector)).join(" ") }
+
+// The number of the step that the pad lights, if any.
+pub fn lit_in(tab: BrowserTab) -> Text { text_of(tab, ".step.current") }
+
+// How many of the score's 32 columns are marked as the player's rhythm.
+pub fn marked_in(tab: BrowserTab) -> Int {
+  if tab.count(css(".tapped")) == 0 { return 0 }
+  width = tab.attribute(css(".tapped"), "width") else panic("a mark has a width")
+  widths = List.filled_by(33, count => "{100.0 * F64(count) / 32.0}%")
+  widths.find(width) else panic("a mark covers whole columns")
+}

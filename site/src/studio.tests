@@ -1,4 +1,5 @@
 import test_tabs { open_tab, wait }
+import ./reading { hands }
 import ./sound/listening { FakeSpeaker, heard }
 
 with test_tabs, Speaker = FakeSpeaker {}
@@ -21,6 +22,17 @@ test "the page is silent until Play, and then sounds each beat once, even across
   tab.click("Play")
   wait(500ms)
   expect heard() == first_beat + second_beat + third_beat
+}
+
+test "Play keeps to the tempo until it's paused" {
+  tab = open_tab("/")
+  tab.type("Tempo", "60")
+  tab.click("Play")
+  wait(2500ms)
+  expect hands(tab) == "..x..xx"
+  tab.click("Pause")
+  wait(5s)
+  expect hands(tab) == "..x..xx"
 }
 
 test "One beat stops the music, and sounds the beat that it moves to" {

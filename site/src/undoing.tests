@@ -1,11 +1,47 @@
 import random
 import test_tabs { BrowserTab, open_tab, wait }
-import ./playing { enter, tap_out, two_claves }
-import ./reading { draft, song_in, text_of, tied }
+import ./playing { enter, tap_out }
+import ./reading { draft, hands, song_in, text_of, tied }
 import ./sound/listening { FakeSpeaker, heard }
 import ./sound/speaker { Speaker }
 
 with test_tabs, Speaker = FakeSpeaker {}
+
+test "Undo brings back the song that a built chain replaced, and Redo replaces it again" {
+  tab = open_tab("/")
+  expect tab.is_disabled("Undo") and tab.is_disabled("Redo")
+  tab.click("Step 3")
+  tab.click("Build the shortest chain")
+  tab.click("Build the shortest chain")
+  tab.click("Undo")
+  expect hands(tab) == "x..xx.." and text_of(tab, ".length") == "127 beats"
+  expect text_of(tab, ".handbell .peg.lit") == "1 4" and draft(tab) == "..x"
+  tab.click("Undo")
+  expect draft(tab) == "" and tab.is_disabled("Undo")
+  for _ in 0..2 { tab.click("Redo") }
+  expect hands(tab) == "x.." and text_of(tab, ".length") == "3 beats"
+}
+
+test "undoing a change to the band or the tempo doesn't move the squeezes" {
+  tab = open_tab("/")
+  tab.type("Tempo", "100")
+  tab.click("Handbell watches person 1")
+  for tempo in [110, 120, 130] { tab.type("Tempo", "{tempo}") }
+  tab.click("One beat")
+  tab.click("Undo")
+  expect tab.value("Tempo") == "100" and text_of(tab, ".handbell .peg.lit") == "1"
+  tab.click("Undo")
+  expect hands(tab) == ".x..xx." and text_of(tab, ".handbell .peg.lit") == "2"
+}
+
+test "a tempo that's chosen after an Undo can be undone too" {
+  tab = open_tab("/")
+  for tempo in ["100", "300"] {
+    tab.type("Tempo", tempo)
+    tab.click("Undo")
+    expect tab.value("Tempo") == "220"
+  }
+}
 
 test "one Undo brings back the rhythm that a run of taps replaced" {
   tab = open_tab("/")
@@ -18,19 +54,6 @@ test "one Undo brings back the rhythm that a run of taps replaced" {
     == "That takes 8 people and 4 strings. Their chain loops every 255 beats."
   tab.click("Redo")
   expect draft(tab) == "xxx"
-}
-
-test "one Undo brings back both bars, after more taps than the pad holds" {
-  tab = open_tab("/")
-  enter(tab, two_claves)
-  tap_out(tab, "x".repeat(40))
-  expect draft(tab) == "x".repeat(32) and tab.is_visible("Only the first 32 steps were kept.")
-  expect text_of(tab, ".finding")
-    == "That takes 1 person and 1 string. Their chain loops every 1 beat."
-  tab.click("Undo")
-  expect draft(tab) == two_claves
-  tab.click("Redo")
-  expect draft(tab) == "x".repeat(32)
 }
 
 test "changes to the rhythm and the song are undone in order, and the music plays on" {
@@ -108,29 +131,6 @@ test "a change to the rhythm parts two moves of the slider" {
   tab.type("Tempo", "300")
   tab.click("Undo")
   expect tab.value("Tempo") == "100" and draft(tab) == "x"
-}
-
-test "undoing a build leaves the rhythm with the tempo that the build gave it" {
-  tab = open_tab("/")
-  tap_out(tab, "x.xx")
-  tab.click("Build the shortest chain")
-  tab.type("Tempo", "100")
-  tab.click("Build the shortest chain")
-  for _ in 0..2 { tab.click("Undo") }
-  expect tab.value("Tempo") == "220" and draft(tab) == "x.xx"
-  tab.click("Build the shortest chain")
-  expect tab.value("Tempo") == "100"
-}
-
-test "a stray tap that's undone makes no difference to the next build's tempo" {
-  (was_built, tempo) = each((false, "240"), (true, "100"))
-  tab = open_tab("/")
-  tap_out(tab, "x.xx.........")
-  if was_built { tab.click("Build the shortest chain") }
-  tab.type("Tempo", "100")
-  for key in ["t", "ctrl+z"] { tab.press(key) }
-  tab.click("Build the shortest chain")
-  expect tab.value("Tempo") == tempo
 }
 
 // A slow model of the rhythm and the history, which shares no code with the page. It knows a song
@@ -275,7 +275,7 @@ fn Model.check(self, tab: BrowserTab) {
 test "any changes to the rhythm and the song are undone one at a time, and neither moves the other" {
   set_time_limit(120s)
 
-  // How the slider sways a build is left to rhythm_pad.tests, so a walk has only one of the two.
+  // How the slider sways a build is left to build_tempo.tests, so a walk has only one of the two.
   (seed, left_out) = each((0, Move.slide), (1, Move.slide), (2, Move.build), (3, Move.build))
   moves = Move.all.filter(move => move != left_out) + [:undo, :undo, :undo, :redo]
   var dice = random.new(seed)

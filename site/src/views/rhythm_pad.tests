@@ -1,7 +1,6 @@
-import random
 import test_tabs { BrowserTab, css, open_tab, wait }
-import ../playing { enter, go_to, pick, tap_out, two_claves }
-import ../reading { draft, hands, song_in, text_of, tied }
+import ../playing { enter, tap_out }
+import ../reading { draft, hands, text_of, tied }
 import ../rules/sketches { marks, sketch_of }
 import ../sound/listening { FakeSpeaker, heard }
 import ../sound/speaker { Speaker }
@@ -51,27 +50,6 @@ test "steps can be entered by hand, with rests at both ends, and made to repeat"
   expect build_and_listen(tab, 15) == ".xx...xx...xx.."
 }
 
-test "tapping pauses the music, and a pause or Clear starts a new rhythm" {
-  tab = open_tab("/")
-  tab.click("Play")
-  tap_out(tab, "xxxx.........x.xx")
-  expect draft(tab) == "x.xx" and tab.is_visible("Play") and hands(tab) == "x..xx.."
-  tab.click("Clear")
-  expect draft(tab) == "" and tab.is_disabled("Build the shortest chain")
-  tap_out(tab, "x")
-  expect draft(tab) == "x"
-  tab.click("Add a rest")
-  expect text_of(tab, ".finding")
-    == "That takes 1 person and 0 strings. Their chain ends in silence."
-}
-
-test "the player is told when there are too many taps" {
-  tab = open_tab("/")
-  tap_out(tab, "xx.".repeat(12))
-  expect draft(tab) == "xx.".repeat(10) + "xx" and tab.is_disabled("Add a rest")
-  expect tab.is_visible("Only the first 32 steps were kept.")
-}
-
 test "a rhythm that needs more people than fit is kept, but can't be built until it's changed" {
   tab = open_tab("/")
   if each(false, true) { tab.click("Make them repeat it") }
@@ -113,16 +91,6 @@ test "a key that's held on the pad taps once, and so does a finger" {
   expect draft(tab) == "xx"
 }
 
-test "the score marks the rhythm only while the chain is the one that was built" {
-  tab = open_tab("/")
-  tab.click("Shave and a Haircut")
-  tab.click("Build the shortest chain")
-  tab.click("One beat")
-  expect tab.attribute(css(".tapped"), "width") == "43.75%" and text_of(tab, ".step.current") == "2"
-  tab.click("String from person 1")
-  expect tab.count(css(".tapped, .step.current")) == 0
-}
-
 test "on a phone, building a chain brings the stage into view" {
   tab = open_tab("/")
   tab.resize(390, 700)
@@ -162,15 +130,6 @@ test "at 1280 by 800, Build shows without scrolling, whatever the pad and the re
   }
 }
 
-test "building again keeps a tempo that the player has chosen since" {
-  tab = open_tab("/")
-  tap_out(tab, "x.xx")
-  tab.click("Build the shortest chain")
-  tab.type("Tempo", "100")
-  tab.click("Build the shortest chain")
-  expect tab.value("Tempo") == "100"
-}
-
 test "a rhythm that was made to repeat can be left to wander again" {
   tab = open_tab("/")
   for button in ["Step 1", "Add a rest", "Make them repeat it"] { tab.click(button) }
@@ -193,40 +152,6 @@ test "sixteen steps are all heard, even those that need everyone or have no hit"
   expect build_and_listen(tab, 16) == sketch
 }
 
-test "a son clave and a rumba clave are built, and each of their steps is lit and heard in turn" {
-  tab = open_tab("/")
-  tab.type("Tempo", "240")
-  enter(tab, two_claves)
-  tab.click("Build the shortest chain")
-  expect tab.is_visible("16 people") and tied(tab) == "1 4 10 14 16"
-  expect hands(tab) == "...x.x...x..x..x" and text_of(tab, ".length") == "9,765 beats"
-  wait(125ms)
-  var count = 0
-  for step, is_hit in marks(two_claves) {
-    expect text_of(tab, ".step.current") == "{step + 1}"
-    expect heard()[count..].has("woodblock") == is_hit
-    count = heard().size
-    wait(250ms)
-  }
-
-  expect text_of(tab, ".showing") == "Beat 33" and tab.count(css(".step.current")) == 0
-  tab.click("Pause")
-  count = heard().size
-  go_to(tab, 24)
-  expect text_of(tab, ".step.current") == "24" and heard()[count..].has("woodblock")
-}
-
-test "two bars can be tapped, filled out with rests, and made to repeat" {
-  tab = open_tab("/")
-  tap_out(tab, "x..x..x...x.x...x..x..x...x.x")
-  expect draft(tab) == "x..x..x...x.x...x..x..x...x.x" and not tab.has_text(css(".pad"), "Only")
-  for _ in 0..3 { tab.click("Add a rest") }
-  expect tab.is_visible("32 steps") and tab.is_disabled("Add a rest")
-  for button in ["Make them repeat it", "Build the shortest chain"] { tab.click(button) }
-  expect tab.is_visible("16 people") and tied(tab) == "16"
-  expect text_of(tab, ".length") == "16 beats" and tab.value("Tempo") == "240"
-}
-
 test "five people can repeat a rhythm of 31 steps" {
   tab = open_tab("/")
   enter(tab, "x....x..x.xx..xxxxx...xx.xxx.x.")
@@ -237,101 +162,9 @@ test "five people can repeat a rhythm of 31 steps" {
   expect tied(tab) == "3 5" and hands(tab) == "....x"
 }
 
-test "a tap just after a build starts a new rhythm" {
+test "Shave and a Haircut has the chain that it had when the pad held one bar" {
   tab = open_tab("/")
-  tap_out(tab, "x.xx")
-  tab.click("Build the shortest chain")
-  tap_out(tab, "x")
-  expect draft(tab) == "x"
-}
-
-test "a rhythm that's built again after Undo or another tune still has the tempo of its taps" {
-  tab = open_tab("/")
-  tap_out(tab, "x.xx")
-  tab.click("Build the shortest chain")
-  if each(true, false) { tab.click("Undo") } else { pick(tab, "Temple Rain") }
-  tab.click("Build the shortest chain")
-  expect tab.value("Tempo") == "240"
-}
-
-test "a tempo from before the taps, or one that was undone, doesn't replace theirs" {
-  tab = open_tab("/")
-  tab.type("Tempo", "100")
-  tap_out(tab, "x.xx")
-  tab.click("Build the shortest chain")
-  expect tab.value("Tempo") == "240"
-  if each(false, true) {
-    tab.type("Tempo", "500")
-    tab.click("Undo")
-  }
-
-  tab.click("Undo")
-  expect tab.value("Tempo") == "100"
-  tab.click("Build the shortest chain")
-  expect tab.value("Tempo") == "240"
-}
-
-type Move = tap | slide | undo | redo | tune | step | string
-
-// Presses Undo or Redo if it can, and says whether that was for a change to the rhythm.
-fn moves_rhythm(tab: BrowserTab, button: Str) -> Bool {
-  if tab.is_disabled(button) { return false }
-  before = song_in(tab)
-  tab.click(button)
-  song_in(tab) == before
-}
-
-test "whatever comes between builds, a rhythm's tempo is one that the player gave it" {
-  set_time_limit(120s)
-  var dice = random.new(each(0..3))
-  tab = open_tab("/")
-  tab.click("Shave and a Haircut")
-
-  // The tempo that the rhythm came with, and each that the slider has been put at since.
-  var given: List<Text> = ["320"]
-
-  // The same, for each rhythm that Undo or Redo would bring back.
-  var past = List<List<Text>>(), future = List<List<Text>>()
-  for _ in 0..12 {
-    tab.click("Build the shortest chain")
-    expect given.has(tab.value("Tempo"))
-    tab.click("Pause")
-    for _ in 0..=dice.below(3) {
-      match Move.all[dice.below(Move.all.size)] {
-        :tap => {
-          tempo = [120, 200, 300][dice.below(3)]
-          wait(3s)
-          tab.press("t")
-          wait(1m / tempo)
-          tab.press("t")
-          past.push(replace(edit given, ["{tempo}"]))
-        }
-        :slide => {
-          tempo = "{401 + dice.below(200)}"
-          tab.type("Tempo", tempo)
-          given.push(tempo)
-        }
-        :undo => if moves_rhythm(tab, "Undo") {
-          // Shave and a Haircut has to stay, or there would be nothing to build.
-          if past.pop() is some(earlier) {
-            future.push(replace(edit given, earlier))
-          } else {
-            tab.click("Redo")
-          }
-        }
-        :redo => if moves_rhythm(tab, "Redo") {
-          past.push(replace(edit given, future.pop() else panic("it was undone")))
-        }
-        :tune => {
-          pick(tab, "Temple Rain")
-          tab.click("Pause")
-        }
-        :step => {
-          tab.click("Step 3")
-          past.push(given)
-        }
-        :string => tab.click("String from person 1")
-      }
-    }
-  }
+  for button in ["Shave and a Haircut", "Build the shortest chain"] { tab.click(button) }
+  expect tab.is_visible("14 steps") and tab.is_visible("8 people")
+  expect tied(tab) == "3 4 7 8" and text_of(tab, ".length") == "217 beats"
 }

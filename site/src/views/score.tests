@@ -1,6 +1,6 @@
 import test_tabs { BrowserTab, css, open_tab, wait }
 import ../playing { choose, go_to }
-import ../reading { hands, text_of, whereabouts }
+import ../reading { hands, lit_in, text_of, whereabouts }
 import ../rules/sketches { sketch_of }
 import ../sound/listening { FakeSpeaker, heard }
 import ../sound/speaker { Speaker }
@@ -65,23 +65,7 @@ test "the first column sounds a built rhythm's first step" {
   tab.click("Go to beat 1")
   wait(1s)
   expect first_step.has("woodblock") and heard() == earlier + first_step
-  expect text_of(tab, ".step.current") == "1"
-}
-
-test "all of a long rhythm is marked, and no label runs off the end on a phone" {
-  (step_count, width, labels) = each(
-    (25, "78.125%", "Your rhythm On its own"),
-    (26, "81.25%", "Your rhythm"),
-    (32, "100%", "Your rhythm"),
-  )
-  tab = open_tab("/")
-  tab.resize(320, 800)
-  for _ in 0..2 { tab.click("Step {step_count}") }
-  for button in ["Build the shortest chain", "Pause", "Rewind"] { tab.click(button) }
-  expect tab.attribute(css(".tapped"), "width") == width and text_of(tab, ".yours") == labels
-  score = tab.bounding_box(css(".score"))
-  expect tab.bounding_boxes(css(".yours"))
-    .all(label => label.x + label.width <= score.x + score.width)
+  expect lit_in(tab) == "1"
 }
 
 test "a column past beat 100,000 is refused" {

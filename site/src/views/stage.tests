@@ -1,7 +1,5 @@
-import test_tabs { css, open_tab, wait }
+import test_tabs { css, open_tab }
 import ../reading { hands, text_of, tied }
-import ../sound/listening { FakeSpeaker }
-import ../sound/speaker { Speaker }
 
 with test_tabs
 
@@ -23,17 +21,6 @@ test "each beat moves the squeezes, and person 1 does what was forecast" {
   expect hands(tab) == "x...x.."
   tab.click("Rewind")
   expect hands(tab) == "x..xx.."
-}
-
-test "Play keeps to the tempo until it's paused" with test_tabs, Speaker = FakeSpeaker {} {
-  tab = open_tab("/")
-  tab.type("Tempo", "60")
-  tab.click("Play")
-  wait(2500ms)
-  expect hands(tab) == "..x..xx"
-  tab.click("Pause")
-  wait(5s)
-  expect hands(tab) == "..x..xx"
 }
 
 test "a change leaves the other squeezes where they are, and becomes the new start" {
