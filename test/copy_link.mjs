@@ -1,11 +1,8 @@
 #!/usr/bin/env node
 // Has Chromium refuse the clipboard, which the Stet tests' browser never does.
 import assert from "node:assert/strict";
-import { after, test } from "node:test";
-import { startBrowser } from "./support/chromium.mjs";
-
-const browser = await startBrowser(process.env.SITE);
-after(() => browser.stop());
+import { test } from "node:test";
+import { openPage } from "./support/page.mjs";
 
 // These two run in the page.
 function refuseClipboard() {
@@ -17,8 +14,8 @@ async function firstToast() {
   return document.querySelector("[data-kind]").textContent;
 }
 
-test("a link that can't be copied is in the address, until the song is changed", async () => {
-  const tab = await browser.open("/", refuseClipboard);
+test("a link that can't be copied is in the address, until the song is changed", async (t) => {
+  const tab = await openPage(t, "/", refuseClipboard);
   await tab.click("String from person 1");
   await tab.click("Copy link");
   assert.match(await tab.run(`(${firstToast})()`), /You can copy it from the address bar/);

@@ -1,22 +1,15 @@
 #!/usr/bin/env node
 // Touches the pad of a fresh page. Chromium allows no sound until the first finger has lifted.
 import assert from "node:assert/strict";
-import { after, test } from "node:test";
+import { test } from "node:test";
 import { setTimeout as sleep } from "node:timers/promises";
-import { startBrowser } from "./support/chromium.mjs";
-import { devices, drawn, middleOf } from "./support/hands.mjs";
+import { devices } from "./support/devices.mjs";
 import { counter, recorder } from "./support/listeners.mjs";
+import { drawn, middleOf, openPage } from "./support/page.mjs";
 import { ring } from "./support/songs.mjs";
 
-const browser = await startBrowser(process.env.SITE);
-after(() => browser.stop());
-
 // One beat plays one note of this song.
-async function open(t, listener) {
-  const tab = await browser.open(ring(["shaker"], 120), listener);
-  t.after(() => tab.close());
-  return { tab, pad: await middleOf(tab, ".pad") };
-}
+const song = ring(["shaker"], 120);
 
 async function touch(tab, point) {
   await devices.touch(tab, true, point);
@@ -25,7 +18,8 @@ async function touch(tab, point) {
 }
 
 test("each of the first four touches is heard before the next", async (t) => {
-  const { tab, pad } = await open(t, counter);
+  const tab = await openPage(t, song, counter);
+  const pad = await middleOf(tab, ".pad");
   for (const count of [1, 2, 3, 4]) {
     await touch(tab, pad);
     assert.equal(await tab.run(`countAfter(${count})`), count);
@@ -33,7 +27,8 @@ test("each of the first four touches is heard before the next", async (t) => {
 });
 
 test("a single touch is heard, and One beat then plays only its own note", async (t) => {
-  const { tab, pad } = await open(t, counter);
+  const tab = await openPage(t, song, counter);
+  const pad = await middleOf(tab, ".pad");
   await touch(tab, pad);
   await sleep(6000);
   assert.equal(await tab.run("countAfter(1)"), 1);
@@ -64,7 +59,8 @@ for (const [manner, { rule, heldMs, end, allowedMs }] of Object.entries(touches)
     for (const [next, delayMs] of Object.entries(nextPresses)) {
       const title = `a first touch that ${manner} is heard as soon as it can be, or never`;
       test(`${title}, if the sound takes ${startMs} ms and ${next} follows`, async (t) => {
-        const { tab, pad } = await open(t, recorder);
+        const tab = await openPage(t, song, recorder);
+        const pad = await middleOf(tab, ".pad");
         await tab.run(`tape.startLate(${startMs})`);
         if (rule) await tab.run(`tape.isAllowed = ${rule}`);
         await devices.touch(tab, true, pad);

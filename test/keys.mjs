@@ -1,19 +1,13 @@
 #!/usr/bin/env node
 // Presses real keys in Chromium, whose drop-downs pick a choice by its first letter.
 import assert from "node:assert/strict";
-import { after, test } from "node:test";
-import { startBrowser } from "./support/chromium.mjs";
-
-const browser = await startBrowser(process.env.SITE);
-after(() => browser.stop());
+import { test } from "node:test";
+import { focus, openPage, stepsOnPad } from "./support/page.mjs";
 
 // This one runs in the page.
 function readPage() {
   const text = (selector) => document.querySelector(selector).textContent.trim();
   return {
-    steps: [...document.querySelectorAll(".step.entered")]
-      .map((step) => (step.ariaPressed === "true" ? "x" : "."))
-      .join(""),
     beat: text(".progress"),
     isPlaying: text(".play") === "Pause",
     choices: [...document.querySelectorAll("select")].map((it) => it.selectedOptions[0].text),
@@ -21,33 +15,24 @@ function readPage() {
   };
 }
 
-async function openPage() {
-  const tab = await browser.open("/", () => {});
+const read = async (tab) => ({ steps: await stepsOnPad(tab), ...(await tab.run(`(${readPage})()`)) });
 
-  // A click waits for the page to be drawn.
-  await tab.click("Rewind");
-  return {
-    ...tab,
-    read: () => tab.run(`(${readPage})()`),
-    focus: (label) => tab.run(`document.querySelector('[aria-label="${label}"]').focus()`),
-  };
-}
+const labeled = (label) => `[aria-label="${label}"]`;
 
-test("T taps from the chime's drop-down, and B, R and P work from Scale", async () => {
-  const tab = await openPage();
-  const tapped = { ...(await tab.read()), steps: "x" };
+test("T taps from the chime's drop-down, and B, R and P work from Scale", async (t) => {
+  const tab = await openPage(t);
+  const tapped = { ...(await read(tab)), steps: "x" };
   assert.equal(tapped.choices[1], "all");
-  await tab.focus("Chime plays on");
+  await focus(tab, labeled("Chime plays on"));
   await tab.press("t");
-  assert.deepEqual(await tab.read(), tapped);
-  await tab.focus("Scale");
+  assert.deepEqual(await read(tab), tapped);
+  await focus(tab, labeled("Scale"));
   await tab.press("b");
-  assert.deepEqual(await tab.read(), { ...tapped, beat: "On beat 2" });
+  assert.deepEqual(await read(tab), { ...tapped, beat: "On beat 2" });
   await tab.press("r");
-  assert.deepEqual(await tab.read(), tapped);
+  assert.deepEqual(await read(tab), tapped);
   await tab.press("p");
-  assert.equal((await tab.read()).isPlaying, true);
-  await tab.close();
+  assert.equal((await read(tab)).isPlaying, true);
 });
 
 const instruments = ["Chime", "Handbell", "Low bell", "Woodblock", "Shaker", "Bass drum"];
@@ -55,10 +40,10 @@ const dropDowns = ["Scale", ...instruments.map((name) => `${name} plays on`)];
 const otherControls = ["Tempo", "Step 16", "Tap", "Mute Chime", "Copy link"];
 
 for (const label of [...dropDowns, ...otherControls]) {
-  test(`on ${label}, every key does what the help lists`, async () => {
-    const tab = await openPage();
-    const first = await tab.read();
-    await tab.focus(label);
+  test(`on ${label}, every key does what the help lists`, async (t) => {
+    const tab = await openPage(t);
+    const first = await read(tab);
+    await focus(tab, labeled(label));
     for (const [key, options, shown] of [
       ["b", {}, { beat: "On beat 2" }],
       ["r", {}, {}],
@@ -68,50 +53,45 @@ for (const label of [...dropDowns, ...otherControls]) {
       ["Z", { ctrl: true, shift: true }, { steps: "x" }],
     ]) {
       await tab.press(key, options);
-      assert.deepEqual(await tab.read(), { ...first, ...shown }, `after ${key}`);
+      assert.deepEqual(await read(tab), { ...first, ...shown }, `after ${key}`);
     }
 
     for (const isPlaying of [true, false]) {
       await tab.press("p");
-      assert.equal((await tab.read()).isPlaying, isPlaying);
+      assert.equal((await read(tab)).isPlaying, isPlaying);
     }
-
-    await tab.close();
   });
 }
 
 // The other instruments have the same choices as the chime.
 for (const label of ["Scale", "Chime plays on"]) {
-  test(`on ${label}, no letter changes the song`, async () => {
-    const tab = await openPage();
-    const first = await tab.read();
+  test(`on ${label}, no letter changes the song`, async (t) => {
+    const tab = await openPage(t);
+    const first = await read(tab);
     for (const shift of [false, true]) {
       for (const letter of "abcdefghijklmnopqrstuvwxyz") {
         // A drop-down reads letters in a row as one word, until it loses the focus.
         await tab.run("document.activeElement.blur()");
-        await tab.focus(label);
+        await focus(tab, labeled(label));
         await tab.press(shift ? letter.toUpperCase() : letter, { shift });
-        const { choices, savedSong } = await tab.read();
+        const { choices, savedSong } = await read(tab);
         assert.deepEqual([choices, savedSong], [first.choices, null], `after ${letter}`);
       }
     }
-
-    await tab.close();
   });
 }
 
-test("a drop-down can be opened and set by keyboard, and Undo works from it", async () => {
-  const tab = await openPage();
-  const scale = async () => (await tab.read()).choices[0];
+test("a drop-down can be opened and set by keyboard, and Undo works from it", async (t) => {
+  const tab = await openPage(t);
+  const scale = async () => (await read(tab)).choices[0];
   const isOpen = () => tab.run(`document.querySelector("select").matches(":open")`);
-  await tab.focus("Scale");
+  await focus(tab, labeled("Scale"));
   await tab.press(" ");
   assert.equal(await isOpen(), true);
   await tab.press("ArrowDown");
   await tab.press("Enter");
   assert.deepEqual([await scale(), await isOpen()], ["Dusky scale", false]);
-  assert.notEqual((await tab.read()).savedSong, null);
+  assert.notEqual((await read(tab)).savedSong, null);
   await tab.press("z", { ctrl: true });
   assert.equal(await scale(), "Sunny scale");
-  await tab.close();
 });

@@ -1,11 +1,8 @@
 #!/usr/bin/env node
 // Makes more changes than the Stet tests have time for.
 import assert from "node:assert/strict";
-import { after, test } from "node:test";
-import { startBrowser } from "./support/chromium.mjs";
-
-const browser = await startBrowser(process.env.SITE);
-after(() => browser.stop());
+import { test } from "node:test";
+import { openPage, textOf } from "./support/page.mjs";
 
 // This one runs in the page.
 async function clickOften(selector, times) {
@@ -15,9 +12,9 @@ async function clickOften(selector, times) {
   }
 }
 
-test("Undo still brings back a rhythm after three thousand other changes", async () => {
-  const tab = await browser.open("/", () => {});
-  const steps = () => tab.run(`document.querySelector(".step-count span").textContent`);
+test("Undo still brings back a rhythm after three thousand other changes", async (t) => {
+  const tab = await openPage(t);
+  const steps = () => textOf(tab, ".step-count span");
   await tab.click("Step 16");
   await tab.click("Clear");
   await tab.run(`(${clickOften})(".step", 3000)`);

@@ -1,17 +1,13 @@
 #!/usr/bin/env node
 // Makes five minutes of sound in Chromium, while the page is in use.
 import assert from "node:assert/strict";
-import { after, test } from "node:test";
-import { startBrowser } from "./support/chromium.mjs";
+import { test } from "node:test";
 import { catchFiles, earsOfFile, peak, rate } from "./support/files.mjs";
+import { openPage, textOf } from "./support/page.mjs";
 
-const browser = await startBrowser(process.env.SITE);
-after(() => browser.stop());
-
-test("1,000 beats of All Night Long are 304 seconds, whatever is changed meanwhile", async () => {
-  const tab = await browser.open("/", catchFiles);
-  const text = (selector) => tab.run(`document.querySelector("${selector}").textContent.trim()`);
-  const beat = async () => Number((await text(".showing")).replace(/\D/g, ""));
+test("1,000 beats of All Night Long are 304 seconds, whatever is changed meanwhile", async (t) => {
+  const tab = await openPage(t, "/", catchFiles);
+  const beat = async () => Number((await textOf(tab, ".showing")).replace(/\D/g, ""));
   for (const button of ["Tunes", "All Night Long"]) await tab.click(button);
   await tab.type("To", 1000);
   await tab.click("Download sound");
@@ -22,7 +18,7 @@ test("1,000 beats of All Night Long are 304 seconds, whatever is changed meanwhi
   await tab.click("Download sound");
   const first = await beat();
   while ((await beat()) < first + 3) await tab.run("new Promise(requestAnimationFrame)");
-  assert.equal(await text(".working"), "Making squeeze-1-1000.wav…");
+  assert.equal(await textOf(tab, ".working"), "Making squeeze-1-1000.wav…");
 
   assert.equal(await tab.run("outcome()"), "squeeze-1-1000.wav");
   for (const ear of await earsOfFile(tab)) {
@@ -31,6 +27,6 @@ test("1,000 beats of All Night Long are 304 seconds, whatever is changed meanwhi
     assert.equal(peak(ear.subarray(303.7 * rate)), 0);
   }
 
-  assert.deepEqual([await text(".working"), await text(".play")], ["", "Pause"]);
+  assert.deepEqual([await textOf(tab, ".working"), await textOf(tab, ".play")], ["", "Pause"]);
   assert.equal(await tab.run("files.length"), 1);
 });

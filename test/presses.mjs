@@ -1,23 +1,13 @@
 #!/usr/bin/env node
 // Holds real presses in Chromium while the music plays, on a clock that the test controls.
 import assert from "node:assert/strict";
-import { after, test } from "node:test";
-import { startBrowser } from "./support/chromium.mjs";
-import { devices, drawn, middleOf } from "./support/hands.mjs";
+import { test } from "node:test";
+import { devices } from "./support/devices.mjs";
 import { recorder } from "./support/listeners.mjs";
-
-const browser = await startBrowser(process.env.SITE);
-after(() => browser.stop());
+import { drawn, middleOf, openPage, textOf } from "./support/page.mjs";
 
 // Two people, who swap a squeeze every 100 ms.
 const seesaw = "/?song=2.1.2.0.600-0.0.0-0.0.0-0.0.0-2.0.0-0.0.0-0.0.0";
-
-async function play(t, address) {
-  const tab = await browser.open(address, recorder);
-  t.after(() => tab.close());
-  await tab.click("Play");
-  return tab;
-}
 
 // Takes a point in the coordinates of the first person's drawing.
 const onFigure = (x, y) => async (tab) => {
@@ -40,7 +30,8 @@ const canUndo = (tab) => tab.run(`!document.querySelector("[aria-label=Undo]").d
 for (const device of ["mouse", "touch"]) {
   for (const [target, find] of Object.entries(targets)) {
     test(`a press by ${device} on ${target} counts once, though a beat comes`, async (t) => {
-      const tab = await play(t, seesaw);
+      const tab = await openPage(t, seesaw, recorder);
+      await tab.click("Play");
       for (const startMs of [10, 110]) {
         await tab.click("Rewind");
         await tab.run(`tape.wait(${startMs})`);
@@ -85,7 +76,9 @@ async function findUnsteadyControls(beats) {
 for (const width of [320, 390, 720, 1130, 1280]) {
   test(`no beat takes a control from under a press, at a width of ${width}`, async (t) => {
     // Sixteen people, with five strings and the whole band.
-    const tab = await play(t, `/?song=16.4681.41481.0.600${"-21845.0.0".repeat(6)}`);
+    const crowd = `/?song=16.4681.41481.0.600${"-21845.0.0".repeat(6)}`;
+    const tab = await openPage(t, crowd, recorder);
+    await tab.click("Play");
     const screen = { width, height: 800, deviceScaleFactor: 1, mobile: false };
     await tab.tell("Emulation.setDeviceMetricsOverride", screen);
 
@@ -95,10 +88,7 @@ for (const width of [320, 390, 720, 1130, 1280]) {
       await tab.click("Go");
       await drawn(tab);
       assert.deepEqual(await tab.run(`(${findUnsteadyControls})(10)`), [], `from beat ${beat}`);
-      assert.equal(
-        await tab.run(`document.querySelector(".showing").textContent`),
-        `Beat ${(beat + 10).toLocaleString("en-US")}`,
-      );
+      assert.equal(await textOf(tab, ".showing"), `Beat ${(beat + 10).toLocaleString("en-US")}`);
     }
   });
 }

@@ -1,19 +1,10 @@
 #!/usr/bin/env node
 // Listens to the built page through Chromium's Web Audio, which the Stet tests' fake speaker skips.
 import assert from "node:assert/strict";
-import { after, test } from "node:test";
-import { startBrowser } from "./support/chromium.mjs";
+import { test } from "node:test";
 import { meter, recorder } from "./support/listeners.mjs";
+import { openPage } from "./support/page.mjs";
 import { instruments, ring } from "./support/songs.mjs";
-
-const browser = await startBrowser(process.env.SITE);
-after(() => browser.stop());
-
-async function open(t, address, listener = recorder) {
-  const tab = await browser.open(address, listener);
-  t.after(() => tab.close());
-  return tab;
-}
 
 // Lets the page play for a while, and returns what each ear heard.
 async function record(tab, ms) {
@@ -37,7 +28,7 @@ function strength(samples, rate, hertz) {
 
 for (const button of ["Play", "One beat", "Tap"]) {
   test(`${button} makes a sound at the real output`, async (t) => {
-    const tab = await open(t, "/", meter);
+    const tab = await openPage(t, "/", meter);
     assert.equal(await tab.run("hearsSoundWithin(0.1)"), false);
 
     // A busy machine may not look at the meter until a short sound is over, so it has several goes.
@@ -65,7 +56,7 @@ const pitches = {
 
 for (const [bell, notes] of Object.entries(pitches)) {
   test(`each note of the ${bell} is within a tenth of a semitone`, async (t) => {
-    const tab = await open(t, ring([bell], 60));
+    const tab = await openPage(t, ring([bell], 60), recorder);
     await tab.click("Play");
     const { rate, ears } = await record(tab, 9500);
     notes.forEach((hertz, second) => {
@@ -80,7 +71,7 @@ for (const [bell, notes] of Object.entries(pitches)) {
 
 for (const instrument of instruments) {
   test(`the ${instrument} reaches both ears, and not before its time`, async (t) => {
-    const tab = await open(t, ring([instrument], 60));
+    const tab = await openPage(t, ring([instrument], 60), recorder);
     await tab.click("Play");
     const { rate, ears } = await record(tab, 500);
     for (const ear of ears) {
@@ -92,7 +83,7 @@ for (const instrument of instruments) {
 }
 
 test("the whole band, on every beat at the fastest tempo, doesn't clip", async (t) => {
-  const tab = await open(t, ring(instruments, 600));
+  const tab = await openPage(t, ring(instruments, 600), recorder);
   await tab.click("Play");
   for (const ear of (await record(tab, 5000)).ears) {
     assert.ok(peak(ear) > 0.3 && peak(ear) < 1, `its level is ${peak(ear)}`);

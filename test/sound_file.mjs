@@ -1,29 +1,12 @@
 #!/usr/bin/env node
 // Downloads sound from the built page in Chromium, and listens to the files.
 import assert from "node:assert/strict";
-import { after, test } from "node:test";
-import { startBrowser } from "./support/chromium.mjs";
-import { catchFiles, earsOfFile, peak, rate, strikesIn } from "./support/files.mjs";
+import { test } from "node:test";
+import { catchFiles, download, earsOfFile, peak, rate, strikesIn } from "./support/files.mjs";
 import { recorder } from "./support/listeners.mjs";
-
-const browser = await startBrowser(process.env.SITE);
-after(() => browser.stop());
+import { openPage, textOf } from "./support/page.mjs";
 
 const leadIn = "/?song=4.9.2.0.240-0.0.0-0.0.0-0.0.0-8.0.0-0.0.0-0.0.0";
-
-async function open(t, address, prepare = catchFiles) {
-  const tab = await browser.open(address, prepare);
-  t.after(() => tab.close());
-
-  // A click waits for the page to be drawn.
-  await tab.click("Rewind");
-  return tab;
-}
-
-async function download(tab) {
-  await tab.click("Download sound");
-  return tab.run("outcome()");
-}
 
 function assertStrikes(samples, expected) {
   const strikes = strikesIn(samples);
@@ -33,9 +16,9 @@ function assertStrikes(samples, expected) {
 
 for (const canStop of [true, false]) {
   test(`a lead-in and a loop are struck on their beats, if suspend is ${canStop}`, async (t) => {
-    const tab = await open(t, leadIn);
+    const tab = await openPage(t, leadIn, catchFiles);
     if (!canStop) await tab.run("delete OfflineAudioContext.prototype.suspend");
-    assert.equal(await download(tab), "squeeze-1-4.wav");
+    assert.equal(await download(tab, "Download sound"), "squeeze-1-4.wav");
     for (const ear of await earsOfFile(tab)) {
       assert.equal(ear.length, 220_500);
       assertStrikes(ear, [0, 0.75]);
@@ -49,10 +32,10 @@ for (const canStop of [true, false]) {
 }
 
 test("a later passage starts at its From, and has no note from outside it", async (t) => {
-  const tab = await open(t, leadIn);
+  const tab = await openPage(t, leadIn, catchFiles);
   await tab.type("From", 99_961);
   await tab.type("To", 99_999);
-  assert.equal(await download(tab), "squeeze-99961-99999.wav");
+  assert.equal(await download(tab, "Download sound"), "squeeze-99961-99999.wav");
   const [left] = await earsOfFile(tab);
   assert.equal(left.length, (39 / 4 + 4) * rate);
   assertStrikes(left, Array.from({ length: 19 }, (_, at) => 0.25 + at / 2));
@@ -60,13 +43,13 @@ test("a later passage starts at its From, and has no note from outside it", asyn
 
 test("a file sounds like the page, sample for sample", async (t) => {
   const dusky = "/?song=7.25.68.1.300-82.3.0-15.0.0-28.4.0-36.3.0-96.2.0-17.3.0";
-  const page = await open(t, dusky, recorder);
+  const page = await openPage(t, dusky, recorder);
   await page.click("Play");
   await page.run("tape.wait(8000)");
   const { ears: heard } = await page.run("tape.render()");
-  const tab = await open(t, dusky);
+  const tab = await openPage(t, dusky, catchFiles);
   await tab.type("To", 40);
-  await download(tab);
+  await download(tab, "Download sound");
   (await earsOfFile(tab)).forEach((ear, side) => {
     // The page sounds each beat 60 ms late, and its limiter takes a moment to settle.
     const live = new Float32Array(new Uint8Array(Buffer.from(heard[side], "base64")).buffer);
@@ -89,21 +72,20 @@ const faults = {
 
 for (const [fault, breakBrowser] of Object.entries(faults)) {
   test(`the page says so if the sound ${fault}, and is ready for another try`, async (t) => {
-    const tab = await open(t, leadIn);
+    const tab = await openPage(t, leadIn, catchFiles);
     await tab.run(`void (${breakBrowser})`);
-    assert.match(await download(tab), /couldn't make squeeze-1-4\.wav/);
-    assert.equal(await tab.run(`document.querySelector(".working").textContent`), "");
+    assert.match(await download(tab, "Download sound"), /couldn't make squeeze-1-4\.wav/);
+    assert.equal(await textOf(tab, ".working"), "");
     assert.equal(await tab.run("files.length"), 0);
   });
 }
 
 for (const button of ["Download MIDI", "Download sound"]) {
   test(`${button} says so if its worker can't be loaded`, async (t) => {
-    const tab = await open(t, leadIn);
+    const tab = await openPage(t, leadIn, catchFiles);
     await tab.run(`void (window.Worker = class extends Worker {
       constructor(_, options) { super("/missing.js", options); }
     })`);
-    await tab.click(button);
-    assert.match(await tab.run("outcome()"), /couldn't make squeeze-1-4/);
+    assert.match(await download(tab, button), /couldn't make squeeze-1-4/);
   });
 }

@@ -1,33 +1,18 @@
 #!/usr/bin/env node
 // Taps rhythms in Chromium with real presses, on a page that's too busy to take them as they come.
 import assert from "node:assert/strict";
-import { after, test } from "node:test";
-import { startBrowser } from "./support/chromium.mjs";
-import { middleOf, tapAt } from "./support/hands.mjs";
-
-const browser = await startBrowser(process.env.SITE);
-after(() => browser.stop());
-
-async function open(t) {
-  const tab = await browser.open("/", () => {});
-  t.after(() => tab.close());
-  return { tab, pad: await middleOf(tab, ".pad") };
-}
+import { test } from "node:test";
+import { tapAt } from "./support/devices.mjs";
+import { drawn, focus, middleOf, openPage, stepsOnPad } from "./support/page.mjs";
 
 // The pad doesn't show its tempo, but a build takes it. A browser blurs its clock, so the tempo may
 // be off by one.
 async function assertRhythm(tab, steps, tempo) {
   await tab.click("Build the shortest chain");
-  const shown = await tab.run(`(${async () => {
-    await new Promise(requestAnimationFrame);
-    const marks = [...document.querySelectorAll(".step.entered")].map((step) => step.ariaPressed);
-    return {
-      steps: marks.map((isHit) => (isHit === "true" ? "x" : ".")).join(""),
-      tempo: document.querySelector("[aria-label=Tempo]").valueAsNumber,
-    };
-  }})()`);
-  assert.equal(shown.steps, steps);
-  assert.ok(Math.abs(shown.tempo - tempo) <= 1, `its tempo is ${shown.tempo}`);
+  await drawn(tab);
+  assert.equal(await stepsOnPad(tab), steps);
+  const shown = await tab.run(`document.querySelector("[aria-label=Tempo]").valueAsNumber`);
+  assert.ok(Math.abs(shown - tempo) <= 1, `its tempo is ${shown}`);
 }
 
 for (const [timesMs, steps, tempo] of [
@@ -36,14 +21,15 @@ for (const [timesMs, steps, tempo] of [
   [[0, 100, 200, 300, 400, 500, 600, 700], "xxxxxxxx", 600],
 ]) {
   test(`T gives ${steps} on a slow page where nothing has been clicked`, async (t) => {
-    const { tab, pad } = await open(t);
+    const tab = await openPage(t);
+    const pad = await middleOf(tab, ".pad");
     await tab.tell("Emulation.setCPUThrottlingRate", { rate: 4 });
     await tapAt(tab, "key", pad, timesMs);
     await assertRhythm(tab, steps, tempo);
   });
 }
 
-const focusOn = (selector) => (tab) => tab.run(`document.querySelector("${selector}").focus()`);
+const focusOn = (selector) => (tab) => focus(tab, selector);
 
 // Each of these leaves the focus somewhere else.
 const places = {
@@ -54,7 +40,7 @@ const places = {
   "on a drop-down": focusOn("select"),
   "in the score": focusOn("#column-0"),
   async "lost to a click on the title"(tab) {
-    await focusOn(".play")(tab);
+    await focus(tab, ".play");
     await tapAt(tab, "mouse", await middleOf(tab, "h1"), [0]);
   },
   async "on a button that's been disabled"(tab) {
@@ -74,7 +60,8 @@ const ways = [
 
 for (const [device, place] of ways) {
   test(`taps by ${device} keep their times if they all arrive late, with the focus ${place}`, async (t) => {
-    const { tab, pad } = await open(t);
+    const tab = await openPage(t);
+    const pad = await middleOf(tab, ".pad");
     await places[place](tab);
     await tapAt(tab, device, pad, [0, 300, 450, 600, 900], 1000);
     await assertRhythm(tab, "x.xxx.x", 400);

@@ -32,6 +32,12 @@ export function catchFiles() {
   });
 }
 
+// Presses the button, and returns the file's name, or else the words of the notice that came instead.
+export async function download(tab, button) {
+  await tab.click(button);
+  return tab.run("outcome()");
+}
+
 async function bytesOfFile(tab) {
   const [size, step] = [await tab.run("files[0].blob.size"), 500_000];
   const pieces = [];

@@ -28,23 +28,6 @@ export const devices = {
     }),
 };
 
-// Waits for the page to take the presses so far, and to draw what they did.
-export async function drawn(tab) {
-  for (let frame = 0; frame < 2; frame++) await tab.run("new Promise(requestAnimationFrame)");
-}
-
-// This one runs in the page.
-async function findMiddle(selector) {
-  while (!document.querySelector(selector)) await new Promise(requestAnimationFrame);
-  document.querySelector(selector).scrollIntoView({ block: "center" });
-  for (let frame = 0; frame < 2; frame++) await new Promise(requestAnimationFrame);
-  const { x, y, width, height } = document.querySelector(selector).getBoundingClientRect();
-  return { x: x + width / 2, y: y + height / 2 };
-}
-
-// Waits for an element to be drawn, and brings it into view, without a gesture or a change of focus.
-export const middleOf = (tab, selector) => tab.run(`(${findMiddle})(${JSON.stringify(selector)})`);
-
 // Presses at each of these times, without waiting for the page. With `delayMs`, no press reaches
 // the page until that long after the first was made.
 export async function tapAt(tab, device, point, timesMs, delayMs = 0) {
