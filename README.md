@@ -136,6 +136,6 @@ The program is in site/src, and app.stet puts the page together.
 | sound/ | The synthesis, the speaker, and the recorder of sound files |
 | views/ | The markup and styles |
 
-A subject's tests are in the .tests file of the same name. They share playing.tests, which uses the page as a player would, and reading.tests, which reads it back.
+A subject's tests are in the .tests file of the same name. They share playing.tests, which uses the page as a player would, and reading.tests, which reads it back. The scripts in test/ share the helpers in test/support, where page.mjs opens the page.
 
 The page uses Stet's look, icons, menus, dialog, toasts, tooltips, shortcuts, list_keys and undo. The pegboard doesn't use extra/data_table, because its columns have to line up under the people, and it has nothing to sort or filter. The passage doesn't use widgets/range_slider, because a thumb can't pick one beat in 100,000, or push the other along. Saving doesn't use storage.slot, because that would change one tab's song or rhythm when another saves.

@@ -4,9 +4,10 @@ import assert from "node:assert/strict";
 import { test } from "node:test";
 import { setTimeout as sleep } from "node:timers/promises";
 import { devices } from "./support/devices.mjs";
-import { counter, recorder } from "./support/listeners.mjs";
+import { counter } from "./support/listeners.mjs";
 import { drawn, middleOf, openPage } from "./support/page.mjs";
 import { ring } from "./support/songs.mjs";
+import { clockAndTape } from "./support/tape.mjs";
 
 // One beat plays one note of this song.
 const song = ring(["shaker"], 120);
@@ -59,7 +60,7 @@ for (const [manner, { rule, heldMs, end, allowedMs }] of Object.entries(touches)
     for (const [next, delayMs] of Object.entries(nextPresses)) {
       const title = `a first touch that ${manner} is heard as soon as it can be, or never`;
       test(`${title}, if the sound takes ${startMs} ms and ${next} follows`, async (t) => {
-        const tab = await openPage(t, song, recorder);
+        const tab = await openPage(t, song, clockAndTape);
         const pad = await middleOf(tab, ".pad");
         await tab.run(`tape.startLate(${startMs})`);
         if (rule) await tab.run(`tape.isAllowed = ${rule}`);

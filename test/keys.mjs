@@ -15,7 +15,9 @@ function readPage() {
   };
 }
 
-const read = async (tab) => ({ steps: await stepsOnPad(tab), ...(await tab.run(`(${readPage})()`)) });
+async function read(tab) {
+  return { steps: await stepsOnPad(tab), ...(await tab.run(`(${readPage})()`)) };
+}
 
 const labeled = (label) => `[aria-label="${label}"]`;
 

@@ -2,8 +2,9 @@
 // Downloads the largest files that the limits allow: the whole band, on every beat.
 import assert from "node:assert/strict";
 import { test } from "node:test";
-import { catchFiles, download, earsOfFile, peak, rate } from "./support/files.mjs";
+import { catchFiles, download, earsOfFile } from "./support/files.mjs";
 import { openPage } from "./support/page.mjs";
+import { peak, rate } from "./support/samples.mjs";
 import { instruments, ring } from "./support/songs.mjs";
 
 const wholeBand = ring(instruments, 600);

@@ -2,8 +2,9 @@
 // Makes five minutes of sound in Chromium, while the page is in use.
 import assert from "node:assert/strict";
 import { test } from "node:test";
-import { catchFiles, earsOfFile, peak, rate } from "./support/files.mjs";
+import { catchFiles, earsOfFile } from "./support/files.mjs";
 import { openPage, textOf } from "./support/page.mjs";
+import { peak, rate } from "./support/samples.mjs";
 
 test("1,000 beats of All Night Long are 304 seconds, whatever is changed meanwhile", async (t) => {
   const tab = await openPage(t, "/", catchFiles);

@@ -3,8 +3,8 @@
 import assert from "node:assert/strict";
 import { test } from "node:test";
 import { devices } from "./support/devices.mjs";
-import { recorder } from "./support/listeners.mjs";
 import { drawn, middleOf, openPage, textOf } from "./support/page.mjs";
+import { clockAndTape } from "./support/tape.mjs";
 
 // Two people, who swap a squeeze every 100 ms.
 const seesaw = "/?song=2.1.2.0.600-0.0.0-0.0.0-0.0.0-2.0.0-0.0.0-0.0.0";
@@ -30,7 +30,7 @@ const canUndo = (tab) => tab.run(`!document.querySelector("[aria-label=Undo]").d
 for (const device of ["mouse", "touch"]) {
   for (const [target, find] of Object.entries(targets)) {
     test(`a press by ${device} on ${target} counts once, though a beat comes`, async (t) => {
-      const tab = await openPage(t, seesaw, recorder);
+      const tab = await openPage(t, seesaw, clockAndTape);
       await tab.click("Play");
       for (const startMs of [10, 110]) {
         await tab.click("Rewind");
@@ -77,7 +77,7 @@ for (const width of [320, 390, 720, 1130, 1280]) {
   test(`no beat takes a control from under a press, at a width of ${width}`, async (t) => {
     // Sixteen people, with five strings and the whole band.
     const crowd = `/?song=16.4681.41481.0.600${"-21845.0.0".repeat(6)}`;
-    const tab = await openPage(t, crowd, recorder);
+    const tab = await openPage(t, crowd, clockAndTape);
     await tab.click("Play");
     const screen = { width, height: 800, deviceScaleFactor: 1, mobile: false };
     await tab.tell("Emulation.setDeviceMetricsOverride", screen);

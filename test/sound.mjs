@@ -2,29 +2,11 @@
 // Listens to the built page through Chromium's Web Audio, which the Stet tests' fake speaker skips.
 import assert from "node:assert/strict";
 import { test } from "node:test";
-import { meter, recorder } from "./support/listeners.mjs";
+import { meter } from "./support/listeners.mjs";
 import { openPage } from "./support/page.mjs";
+import { peak, rate, strength } from "./support/samples.mjs";
 import { instruments, ring } from "./support/songs.mjs";
-
-// Lets the page play for a while, and returns what each ear heard.
-async function record(tab, ms) {
-  await tab.run(`tape.wait(${ms})`);
-  const { rate, ears } = await tab.run("tape.render()");
-  const decode = (text) => new Float32Array(new Uint8Array(Buffer.from(text, "base64")).buffer);
-  return { rate, ears: ears.map(decode) };
-}
-
-const peak = (samples) => samples.reduce((most, sample) => Math.max(most, Math.abs(sample)), 0);
-
-// The amplitude of one frequency in a sound.
-function strength(samples, rate, hertz) {
-  let sines = 0, cosines = 0;
-  samples.forEach((sample, at) => {
-    sines += sample * Math.sin((2 * Math.PI * hertz * at) / rate);
-    cosines += sample * Math.cos((2 * Math.PI * hertz * at) / rate);
-  });
-  return (2 * Math.hypot(sines, cosines)) / samples.length;
-}
+import { clockAndTape, recordFor } from "./support/tape.mjs";
 
 for (const button of ["Play", "One beat", "Tap"]) {
   test(`${button} makes a sound at the real output`, async (t) => {
@@ -56,24 +38,24 @@ const pitches = {
 
 for (const [bell, notes] of Object.entries(pitches)) {
   test(`each note of the ${bell} is within a tenth of a semitone`, async (t) => {
-    const tab = await openPage(t, ring([bell], 60), recorder);
+    const tab = await openPage(t, ring([bell], 60), clockAndTape);
     await tab.click("Play");
-    const { rate, ears } = await record(tab, 9500);
+    const ears = await recordFor(tab, 9500);
     notes.forEach((hertz, second) => {
       const note = ears[1].subarray(second * rate, (second + 1) * rate);
 
       // A note that was further out would be nearer to one of these, a fifth of a semitone away.
-      const [flat, sharp] = [0.9885, 1.0116].map((by) => strength(note, rate, hertz * by));
-      assert.ok(strength(note, rate, hertz) > Math.max(flat, sharp, 0.01), `${hertz} Hz`);
+      const [flat, sharp] = [0.9885, 1.0116].map((by) => strength(note, hertz * by));
+      assert.ok(strength(note, hertz) > Math.max(flat, sharp, 0.01), `${hertz} Hz`);
     });
   });
 }
 
 for (const instrument of instruments) {
   test(`the ${instrument} reaches both ears, and not before its time`, async (t) => {
-    const tab = await openPage(t, ring([instrument], 60), recorder);
+    const tab = await openPage(t, ring([instrument], 60), clockAndTape);
     await tab.click("Play");
-    const { rate, ears } = await record(tab, 500);
+    const ears = await recordFor(tab, 500);
     for (const ear of ears) {
       assert.equal(peak(ear.subarray(0, 0.059 * rate)), 0);
       const level = peak(ear.subarray(0, 0.1 * rate));
@@ -83,9 +65,9 @@ for (const instrument of instruments) {
 }
 
 test("the whole band, on every beat at the fastest tempo, doesn't clip", async (t) => {
-  const tab = await openPage(t, ring(instruments, 600), recorder);
+  const tab = await openPage(t, ring(instruments, 600), clockAndTape);
   await tab.click("Play");
-  for (const ear of (await record(tab, 5000)).ears) {
+  for (const ear of await recordFor(tab, 5000)) {
     assert.ok(peak(ear) > 0.3 && peak(ear) < 1, `its level is ${peak(ear)}`);
   }
 });

@@ -2,9 +2,10 @@
 // Downloads sound from the built page in Chromium, and listens to the files.
 import assert from "node:assert/strict";
 import { test } from "node:test";
-import { catchFiles, download, earsOfFile, peak, rate, strikesIn } from "./support/files.mjs";
-import { recorder } from "./support/listeners.mjs";
+import { catchFiles, download, earsOfFile } from "./support/files.mjs";
 import { openPage, textOf } from "./support/page.mjs";
+import { peak, rate, strikesIn } from "./support/samples.mjs";
+import { clockAndTape, recordFor } from "./support/tape.mjs";
 
 const leadIn = "/?song=4.9.2.0.240-0.0.0-0.0.0-0.0.0-8.0.0-0.0.0-0.0.0";
 
@@ -43,19 +44,17 @@ test("a later passage starts at its From, and has no note from outside it", asyn
 
 test("a file sounds like the page, sample for sample", async (t) => {
   const dusky = "/?song=7.25.68.1.300-82.3.0-15.0.0-28.4.0-36.3.0-96.2.0-17.3.0";
-  const page = await openPage(t, dusky, recorder);
+  const page = await openPage(t, dusky, clockAndTape);
   await page.click("Play");
-  await page.run("tape.wait(8000)");
-  const { ears: heard } = await page.run("tape.render()");
+  const heard = await recordFor(page, 8000);
   const tab = await openPage(t, dusky, catchFiles);
   await tab.type("To", 40);
   await download(tab, "Download sound");
   (await earsOfFile(tab)).forEach((ear, side) => {
     // The page sounds each beat 60 ms late, and its limiter takes a moment to settle.
-    const live = new Float32Array(new Uint8Array(Buffer.from(heard[side], "base64")).buffer);
     let [error, power] = [0, 0];
     for (let at = rate; at < 8 * rate; at++) {
-      error += (ear[at] - live[at + 2646]) ** 2;
+      error += (ear[at] - heard[side][at + 2646]) ** 2;
       power += ear[at] ** 2;
     }
     assert.ok(Math.sqrt(error / power) < 0.02, `they differ by ${Math.sqrt(error / power)}`);

@@ -2,12 +2,12 @@
 // Checks when the built page's notes are struck, on a clock that the test controls.
 import assert from "node:assert/strict";
 import { test } from "node:test";
-import { recorder } from "./support/listeners.mjs";
 import { openPage, textOf } from "./support/page.mjs";
 import { ring } from "./support/songs.mjs";
+import { clockAndTape } from "./support/tape.mjs";
 
 test("a built rhythm is struck at the time of each hit, and at no other", async (t) => {
-  const tab = await openPage(t, ring([], 240), recorder);
+  const tab = await openPage(t, ring([], 240), clockAndTape);
   for (const step of [1, 3, 4, 8, 9]) await tab.click(`Step ${step}`);
   await tab.click("Build the shortest chain");
   await tab.run("tape.wait(2100)");
@@ -15,7 +15,7 @@ test("a built rhythm is struck at the time of each hit, and at no other", async 
 });
 
 test("a late timer isn't heard, and a page that was held up doesn't rush", async (t) => {
-  const tab = await openPage(t, ring(["woodblock"], 120), recorder);
+  const tab = await openPage(t, ring(["woodblock"], 120), clockAndTape);
   await tab.click("Play");
   await tab.run("tape.wait(400)");
   await tab.run("tape.holdUp(140), tape.wait(560)");
@@ -25,7 +25,7 @@ test("a late timer isn't heard, and a page that was held up doesn't rush", async
 });
 
 test("a rhythm that's built after the sound was suspended keeps its first step", async (t) => {
-  const tab = await openPage(t, ring([], 240), recorder);
+  const tab = await openPage(t, ring([], 240), clockAndTape);
   await tab.click("One beat");
   await tab.run("tape.suspend(25), tape.wait(1000)");
   for (const step of [1, 3, 4]) await tab.click(`Step ${step}`);
@@ -35,7 +35,7 @@ test("a rhythm that's built after the sound was suspended keeps its first step",
 });
 
 test("a rhythm keeps its first steps though the sound is slow to come back", async (t) => {
-  const tab = await openPage(t, ring([], 240), recorder);
+  const tab = await openPage(t, ring([], 240), clockAndTape);
   await tab.click("One beat");
   await tab.run("tape.suspend(600), tape.wait(1000)");
   for (const step of [1, 2, 4]) await tab.click(`Step ${step}`);
@@ -56,7 +56,7 @@ const slowStarts = {
 for (const [verb, slowDown] of Object.entries(slowStarts)) {
   for (const ms of [5, 45, 125, 255, 1005, 2905]) {
     test(`a rhythm is heard whole and in time if the sound takes ${ms} ms to ${verb}`, async (t) => {
-      const tab = await openPage(t, ring([], 600), recorder);
+      const tab = await openPage(t, ring([], 600), clockAndTape);
       await slowDown(tab, ms);
       for (const step of [1, 2, 4, 7, 8]) await tab.click(`Step ${step}`);
       await tab.click("Build the shortest chain");
@@ -67,7 +67,7 @@ for (const [verb, slowDown] of Object.entries(slowStarts)) {
   }
 
   test(`the stage goes on, and no notes pile up, if the sound takes 5 s to ${verb}`, async (t) => {
-    const tab = await openPage(t, ring(["woodblock"], 120), recorder);
+    const tab = await openPage(t, ring(["woodblock"], 120), clockAndTape);
     await slowDown(tab, 5250);
     await tab.click("Rewind");
     await tab.click("Play");
@@ -80,7 +80,7 @@ for (const [verb, slowDown] of Object.entries(slowStarts)) {
 }
 
 test("the notes of a long suspension don't all come out when it ends", async (t) => {
-  const tab = await openPage(t, ring(["woodblock"], 120), recorder);
+  const tab = await openPage(t, ring(["woodblock"], 120), clockAndTape);
   await tab.click("One beat");
   await tab.run("tape.suspend(3400), tape.wait(1000)");
   await tab.click("Play");
@@ -90,7 +90,7 @@ test("the notes of a long suspension don't all come out when it ends", async (t)
 
 for (const [ms, heard] of [[95, [1100, 1100]], [105, [1110]], [125, []]]) {
   test(`a tap's note waits only 100 ms, if the sound takes ${ms} ms to resume`, async (t) => {
-    const tab = await openPage(t, ring([], 120), recorder);
+    const tab = await openPage(t, ring([], 120), clockAndTape);
     await tab.click("One beat");
     await tab.run(`tape.suspend(${ms}), tape.wait(1000)`);
     await tab.click("Tap");
@@ -104,7 +104,7 @@ for (const [ms, heard] of [[95, [1100, 1100]], [105, [1110]], [125, []]]) {
 }
 
 test("a first click's note waits for as long as the sound takes to start", async (t) => {
-  const tab = await openPage(t, ring(["woodblock"], 120), recorder);
+  const tab = await openPage(t, ring(["woodblock"], 120), clockAndTape);
   await tab.run("tape.startLate(5000)");
   await tab.click("One beat");
   await tab.run("tape.wait(6000)");
@@ -112,7 +112,7 @@ test("a first click's note waits for as long as the sound takes to start", async
 });
 
 test("the stage doesn't wait for sound in a browser that has none", async (t) => {
-  const tab = await openPage(t, ring(["woodblock"], 120), recorder);
+  const tab = await openPage(t, ring(["woodblock"], 120), clockAndTape);
   await tab.run("delete window.AudioContext");
   await tab.click("Play");
   await tab.run("tape.wait(600)");

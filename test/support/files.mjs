@@ -1,5 +1,6 @@
 // Catches the files that the page offers, and reads a WAV file back.
 import assert from "node:assert/strict";
+import { rate } from "./samples.mjs";
 
 // This one runs in the tab, before the page's own code.
 export function catchFiles() {
@@ -32,7 +33,7 @@ export function catchFiles() {
   });
 }
 
-// Presses the button, and returns the file's name, or else the words of the notice that came instead.
+// Presses the button, and returns the file's name, or else the words of a notice.
 export async function download(tab, button) {
   await tab.click(button);
   return tab.run("outcome()");
@@ -47,8 +48,6 @@ async function bytesOfFile(tab) {
   return Buffer.concat(pieces);
 }
 
-export const rate = 44_100;
-
 // Returns each ear's samples, out of 1.
 export async function earsOfFile(tab) {
   const wav = await bytesOfFile(tab);
@@ -61,19 +60,4 @@ export async function earsOfFile(tab) {
   );
   const frames = new Float32Array((wav.length - 44) / 4);
   return [44, 46].map((first) => frames.map((_, at) => wav.readInt16LE(first + at * 4) / 32_767));
-}
-
-export const peak = (samples) => samples.reduce((most, it) => Math.max(most, Math.abs(it)), 0);
-
-// The times, in seconds, at which the sound leaps to well over its level in the 20 ms before.
-export function strikesIn(samples) {
-  const [strikes, lookBack, step] = [[], 882, 44];
-  for (let at = 0; at < samples.length; at += step) {
-    const before = peak(samples.subarray(Math.max(at - lookBack, 0), Math.max(at - step, 0)));
-    if (peak(samples.subarray(at, at + step)) > Math.max(2 * before, 0.03)) {
-      strikes.push(at / rate);
-      at += lookBack;
-    }
-  }
-  return strikes;
 }

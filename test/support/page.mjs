@@ -23,8 +23,8 @@ export async function drawn(tab) {
   for (let frame = 0; frame < 2; frame++) await tab.run("new Promise(requestAnimationFrame)");
 }
 
-// Returns a tab that's been drawn, but has had no gesture, and is closed when the test `t` ends. The
-// function `prepare` runs in it before the page's own code.
+// Returns a tab that's been drawn, but has had no gesture, and is closed when the test `t` ends.
+// The function `prepare` runs in it before the page's own code.
 export async function openPage(t, address = "/", prepare = () => {}) {
   const tab = await browser.open(address, prepare);
   t.after(() => tab.close());
@@ -33,7 +33,7 @@ export async function openPage(t, address = "/", prepare = () => {}) {
   return tab;
 }
 
-// Waits for an element to be drawn, and brings it into view, without a gesture or a change of focus.
+// Waits for an element to be drawn, and brings it into view, with no gesture or change of focus.
 export async function middleOf(tab, selector) {
   await tab.run(`(${waitFor})(${JSON.stringify(selector)})`);
   await tab.run(`${element(selector)}.scrollIntoView({ block: "center" })`);
