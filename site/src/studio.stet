@@ -6,7 +6,7 @@ import ./rules/beat_number { BeatNumber, last_beat_number }
 import ./rules/metronome { Metronome }
 import ./rules/passage { End }
 import ./rules/performance { Performance }
-import ./rules/song { Song }
+import ./rules/song { Song, time_of_beats }
 import ./sound/speaker { Speaker }
 
 const longest_wait_for_sound = 3s
@@ -35,7 +35,7 @@ task keep_time {
   started = Clock.monotonic()
   var metronome = Metronome()
   loop {
-    delay = metronome.tick(Clock.monotonic() - started, 1m / @song.tempo)
+    delay = metronome.tick(Clock.monotonic() - started, time_of_beats(1, @song.tempo))
     if not @is_cued { @performance.advance() }
 
     // Beats that were kept until the sound woke would all come out at once.

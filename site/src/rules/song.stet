@@ -24,4 +24,8 @@ expect Scale.sunny.semitones(0) == 0 and Scale.dusky.semitones(6) == 15
 
 pub data Song { chain: Chain, band: Band, scale: Scale, tempo: Tempo }
 
+// This rounds down to a microsecond only once, so a long loop's time doesn't fall short.
+pub fn time_of_beats(count: Int, tempo: Tempo) -> Duration { 1m * count / tempo }
+
+// The same for one beat, but unrounded, since rounding could tip the guess at some taps' tempo.
 pub fn beat_ms(tempo: Tempo) -> F64 { 60_000.0 / F64(tempo) }

@@ -10,3 +10,9 @@ test spelling {
   :misty  => "C D Eb G Ab"
   :dreamy => "C D E G B"
 }
+
+test "a minute's beats take just a minute, and one of them is beat_ms long" {
+  tempo: Tempo = each(slowest_tempo..=fastest_tempo)
+  expect time_of_beats(tempo, tempo) == 1m
+  expect (F64(time_of_beats(1, tempo).micros()) - 1000.0 * beat_ms(tempo)).abs() < 1.0
+}

@@ -2,6 +2,7 @@
 // why a file sounds like the page.
 import browser
 import ../rules/band { Instrument }
+import ../rules/wav
 import ./timbre
 
 pub type Rig {
@@ -62,7 +63,7 @@ fn buffer_of(channels: [List<F32>]) -> AudioBuffer {
   buffer = AudioBuffer(
     length: channels[0].size,
     number_of_channels: channels.size,
-    sample_rate: timbre.sample_rate,
+    sample_rate: wav.sample_rate,
   )
   for channel, samples in channels { buffer.copy_to_channel(samples, channel) }
   buffer

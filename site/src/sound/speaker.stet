@@ -1,8 +1,8 @@
 // Plays the instruments through Web Audio. It's behind a port, so that tests can listen.
 import browser
 import ../rules/band { Instrument }
+import ../rules/wav
 import ./rig { Rig }
-import ./timbre
 
 const most_lateness = 100ms
 
@@ -127,6 +127,6 @@ action resume(context: AudioContext) {
 }
 
 fn open_output() -> Output {
-  context = AudioContext(sample_rate: timbre.sample_rate)
+  context = AudioContext(sample_rate: wav.sample_rate)
   Output { context, rig: Rig(context) }
 }

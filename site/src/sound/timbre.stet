@@ -2,9 +2,7 @@
 import math { tau }
 import random
 import ../rules/band { Instrument }
-import ../rules/wav
-
-pub const sample_rate = wav.sample_rate
+import ../rules/wav { sample_rate }
 
 // One of the pure tones that make up a struck sound. `ratio` multiplies the instrument's pitch, and
 // `decay` is the seconds that it takes to fade to about a third.

@@ -3,31 +3,28 @@ import icons { Icon }
 import ../editing
 import ../rules/chain { Chain }
 import ../rules/cycle { Cycle, falls_silent, longest_length }
+import ../rules/song { time_of_beats }
 import ../studio
 import ./wheel { Wheel, most_threads }
-import ./wording { count_of_beats, rough_time }
+import ./wording { rough_time }
 
 pub view LoopReport() {
   cycle = studio.cycle
+  number = cycle.length.with_commas()
+  noun = cycle.length.with_noun("beat")[number.size..]
 
   <section class="panel report" aria-label="The loop">
     <div class="figures">
       <h2>"Repeats every"</h2>
-      <p class="length">
-        <strong>{cycle.length.with_commas()}</strong> if cycle.length == 1 {
-          " beat"
-        } else {
-          " beats"
-        }
-      </p>
-      <p class="time">{rough_time(1m * cycle.length / studio.song.tempo)}</p>
+      <p class="length"><strong>{number}</strong>{noun}</p>
+      <p class="time">{rough_time(time_of_beats(cycle.length, studio.song.tempo))}</p>
       <p class="progress hint">{progress(cycle, studio.playhead.beat)}</p>
     </div>
     <Wheel start={studio.start} cycle={cycle} now={studio.chain}/>
     <p class="hint">
       "The thread joins each pattern of hands to the next"
       if cycle.lead_in + cycle.length > most_threads {
-        ", for the first {count_of_beats(most_threads)}."
+        ", for the first {most_threads.with_noun("beat")}."
       } else {
         ", until one comes round again."
       }
@@ -49,7 +46,7 @@ fn verdict(chain: Chain, cycle: Cycle) -> Text {
     return "Nobody is squeezing. Press a person to start a squeeze."
   }
 
-  lead_in = count_of_beats(cycle.lead_in)
+  lead_in = cycle.lead_in.with_noun("beat")
   if falls_silent(chain, cycle) {
     return "The squeezes run out after {lead_in}. A string from the last person keeps them going."
   }
@@ -61,5 +58,5 @@ fn verdict(chain: Chain, cycle: Cycle) -> Text {
   people = chain.size.with_noun("person", "people")
   longest = longest_length(chain.size)
   if cycle.length == longest { return "That's the longest loop that {people} can make." }
-  "With other strings, {people} can go {count_of_beats(longest)} without repeating."
+  "With other strings, {people} can go {longest.with_noun("beat")} without repeating."
 }

@@ -3,8 +3,9 @@ import icons { Icon }
 import ../downloading
 import ../rules/beat_number { BeatNumber, read_beat_number }
 import ../rules/passage { End }
+import ../rules/song { time_of_beats }
 import ../studio
-import ./wording { count_of_beats, rough_time }
+import ./wording { rough_time }
 
 pub view PassagePanel() {
   <section class="passage" aria-label="The passage">
@@ -14,7 +15,7 @@ pub view PassagePanel() {
       for end in End.all { <EndField end={end}/> }
       <p class="extent" role="status">
         length = studio.passage.length()
-        "{count_of_beats(length)}, {rough_time(1m * length / studio.song.tempo)}"
+        "{length.with_noun("beat")}, {rough_time(time_of_beats(length, studio.song.tempo))}"
       </p>
     </div>
     <Downloads/>

@@ -7,7 +7,6 @@ import ../rules/group { max_people }
 import ../rules/rhythm { max_steps, steps_in_bar }
 import ../tapping
 import ./icon_button { IconButton }
-import ./wording { count_of_beats }
 
 pub view RhythmPad() {
   <section class="panel rhythm" aria-label="Your rhythm">
@@ -124,7 +123,7 @@ fn describe(chain: Chain) -> Text {
   sequel = if falls_silent(chain, cycle) {
     "ends in silence"
   } else {
-    "loops every {count_of_beats(cycle.length)}"
+    "loops every {cycle.length.with_noun("beat")}"
   }
 
   "That takes {people} and {strings}. Their chain {sequel}."

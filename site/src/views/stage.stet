@@ -3,6 +3,7 @@ import icons
 import ../editing
 import ../rules/chain { Chain }
 import ../rules/group { Headcount, Person, max_people }
+import ../rules/song { time_of_beats }
 import ../studio
 import ./figure { Figure }
 import ./icon_button { IconButton }
@@ -12,7 +13,7 @@ pub view Stage() {
     id="stage"
     class="stage"
     aria-label="The chain"
-    style.--beat="{60_000 / studio.song.tempo}ms"
+    style.--beat="{time_of_beats(1, studio.song.tempo).ms()}ms"
   >
     <div class="wings">
       <p class="forecast">{forecast(studio.chain)}</p>

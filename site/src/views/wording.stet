@@ -1,7 +1,3 @@
-pub fn count_of_beats(count: Int) -> Text {
-  if count == 1 { "1 beat" } else { "{count.with_commas()} beats" }
-}
-
 pub fn rough_time(time: Duration) -> Text {
   seconds = (time + 500ms).seconds()
   minutes = (time + 30s).seconds() / 60
