@@ -17,7 +17,7 @@ Open the address, and try this. In a rhythm, `x` is a hit and `.` is a rest.
 3. Press **Build the shortest chain**. Four people appear, with strings from persons 3 and 4. They play your nine steps, and then go on by themselves.
 4. The report says "Repeats every 15 beats" and "That's the longest loop that 4 people can make."
 
-From there, press a number to tie a string, a person to start a squeeze, or a peg to have an instrument watch a hand. **How it works** explains the rest, and lists the keys.
+From there, press a number to tie a string, a person to start a squeeze, or a peg to have an instrument watch a hand. An instrument's name mutes it, and **Tunes** has songs to start from. **Copy link** shares your song, and the two **Download** buttons take a passage away as MIDI or as sound. **How it works** explains the rest, and lists the keys.
 
 ## What is proved
 
@@ -26,14 +26,14 @@ These hold for every chain of 1 to 16 people and every rhythm of 1 to 32 steps. 
 - **Each squeeze moves exactly one person per beat,** and the first person squeezes just when an odd number of strings tugged. Adding or removing someone leaves the others as they were. (chain.stet)
 - **The loop length is the true repeat.** After any lead-in, the hands come back after exactly that many beats, and never sooner. A beat's place in the loop is right, and so is whether the squeezes run out. (cycle.stet)
 - **The hands and the loop are always those of the open song,** and going to a beat gives the hands that playing would have reached. (performance.stet)
-- **Tie the longest loop ties one that no chain of that size can beat.** It measures loops until it finds one, and that it always does is only tested. (cycle.stet)
+- **No chain of the same size has a longer loop than the one that Tie the longest loop gives.** That loop's length is checked on every call, by trying strings until it's reached. That it always is reached is only tested. (cycle.stet)
 - **A built chain plays every step on the pad,** through its last person, and is then back at its start if it's made to repeat. No fewer people could do that. Among equally short chains, the page prefers a tied last person, then the fewest strings, and then strings nearer the front, comparing from the back. (rhythm.stet)
 - **A rhythm is refused only if it needs more than 16 people,** which never happens with 16 steps or fewer. (rhythm.stet)
 - **The built band plays that rhythm.** The woodblock has a note on each hit, and no instrument has one in a rest. (arranging.stet)
 - **A tap that's left out changes no hit, and not the tempo.** It fills the pad with rests, and no later tap of its run changes the rhythm. Which taps are left out is only tested. (taps.stet)
 - **An instrument that isn't muted has one note on just those beats that its pegs call for,** and the note is in its range. Which note a bell picks is only tested. (band.stet)
 - **A passage's From is never after its To.** Moving one end moves the other only if it's passed. Changing the chain resets the passage to the lead-in and one whole loop, and no other change to the song moves it. (passage.stet, performance.stet)
-- **Both kinds of file are made from exactly the band's notes in the passage.** The MIDI tempo is right to the nearest microsecond, and a sound's beats to the nearest sample. The count of beats that fit in five minutes is exact. Writing the notes as a file is only tested. (passage.stet, midi.stet, wav.stet)
+- **The list that a file is made from has exactly the band's notes in the passage.** The MIDI tempo is right to the nearest microsecond, and a sound's beats to the nearest sample. The count of beats that fit in five minutes is exact. Writing that list as a file is only tested. (passage.stet, midi.stet, wav.stet)
 - **A page that was held up doesn't rush.** Each beat is set at least a whole beat after the one before, and never in the past. A timer that's up to 60 ms late doesn't move it, and the music comes straight back after a longer hold-up. This doesn't cover the gap before a fresh start, as at Play or Rewind. (metronome.stet)
 
 Two things about saving are proved in site/src. Picking a tune or a surprise, going to a beat, moving an end of the passage and downloading save nothing. And saving a rhythm, or undoing a change to one, never replaces the saved song.
@@ -60,7 +60,7 @@ The page has only been tried in Chromium, and not on a real phone. Nobody has ju
 
 - The pad holds two bars of 16 steps. At 1280 by 800, Build shows without scrolling.
 - A tap pauses the music, and is timed by its press, so the same taps give the same rhythm by key, mouse or touch, however busy the page is. A pause of over two seconds starts a new rhythm.
-- A tap is left out if its nearest step is past 32, counting on from the tap before at the pad's beat. So is one that shows a finer beat, and would fit only by dropping hits. The pad then says that only the first 32 steps were kept.
+- A tap is left out if its nearest step is past 32, counting on from the tap before at the pad's beat. So is one that shows a finer beat, and would fit only by dropping hits. The pad then says that only the first 32 steps were kept, until you change its steps or build them.
 - The beat is a guess, so check the steps. Even exact taps can be misread if the rhythm is fast or long. At 400 beats a minute, `x...x....x` is read as `xxx`.
 
 ### Building its chain
